@@ -1,0 +1,96 @@
+// Where things are. The endless map is cut into square patches of cells, and the patches are
+// grouped into square regions. x grows to the right, and y grows downward.
+
+pub const patch_side = 32   // in cells
+pub const region_side = 16  // in patches
+
+pub data Point { x: Int, y: Int }
+pub data PatchId { x: Int, y: Int }
+pub data RegionId { x: Int, y: Int }
+
+// A cell's column or row within its patch.
+pub type Offset = Int where 0 <= it < patch_side
+
+// A patch's place within its region, counted row by row.
+pub type Slot = Int where 0 <= it < region_side * region_side
+
+pub Point is Shown, FromText {
+  misfit = "must be X,Y, such as 12,-40"
+
+  fn text(self) -> Text { "{@x},{@y}" }
+
+  fn read(text: Str) -> Point? {
+    (x, y) = text.cut(',')
+    Point { x: try x.to_int(), y: try (try y).to_int() }
+  }
+}
+
+// The column or row of patches that a cell's x or y falls in.
+pub fn patch_index(coordinate: Int) -> Int { coordinate.floor_div(patch_side) }
+
+pub fn offset(coordinate: Int) -> Offset { coordinate.floor_mod(patch_side) }
+
+pub fn Point.patch(self) -> PatchId { PatchId { x: patch_index(@x), y: patch_index(@y) } }
+
+pub fn PatchId.region(self) -> RegionId {
+  RegionId { x: @x.floor_div(region_side), y: @y.floor_div(region_side) }
+}
+
+pub fn PatchId.slot(self) -> Slot {
+  @y.floor_mod(region_side) * region_side + @x.floor_mod(region_side)
+}
+
+pub fn RegionId.patch(self, slot: Slot) -> PatchId {
+  claim result.region() == self and result.slot() == slot
+
+  PatchId { x: @x * region_side + slot % region_side, y: @y * region_side + slot / region_side }
+}
+
+// No two cells are stored in the same place.
+pub proof fn each_cell_has_its_own_place(a: Point, b: Point) {
+  require a.patch().region() == b.patch().region(), a.patch().slot() == b.patch().slot()
+  require offset(a.x) == offset(b.x), offset(a.y) == offset(b.y)
+  claim a == b
+}
+
+// A run of columns or rows. It includes both ends, so that it can reach the largest Int.
+pub data Span { first: Int, last: Int } where first <= last
+
+pub fn Span.between(a: Int, b: Int) -> Span { Span { first: min(a, b), last: max(a, b) } }
+
+pub fn Span.has(self, n: Int) -> Bool { @first <= n <= @last }
+
+// The columns or rows of patches that these cells fall in.
+pub fn Span.patches(self) -> Span {
+  Span { first: patch_index(@first), last: patch_index(@last) }
+}
+
+// The first and last offsets that these cells cover, in one of their `patches`.
+pub fn Span.offsets_in(self, patch: Int) -> (Offset, Offset) {
+  require @patches().has(patch)
+  claim every at in 0..patch_side {
+    (result.0 <= at <= result.1) == (@first <= patch * patch_side + at <= @last)
+  }
+
+  first = if patch == patch_index(@first) { offset(@first) } else { 0 }
+  last = if patch == patch_index(@last) { offset(@last) } else { patch_side - 1 }
+  (first, last)
+}
+
+// A rectangle of cells.
+pub data Area { columns: Span, rows: Span }
+
+// The rectangle that has these opposite corners.
+pub fn Area.between(a: Point, b: Point) -> Area {
+  Area { columns: Span.between(a.x, b.x), rows: Span.between(a.y, b.y) }
+}
+
+pub fn Area.touches_patch(self, patch: PatchId) -> Bool {
+  @columns.patches().has(patch.x) and @rows.patches().has(patch.y)
+}
+
+pub fn Area.touches_region(self, region: RegionId) -> Bool {
+  first = Point { x: @columns.first, y: @rows.first }.patch().region()
+  last = Point { x: @columns.last, y: @rows.last }.patch().region()
+  first.x <= region.x <= last.x and first.y <= region.y <= last.y
+}
