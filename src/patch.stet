@@ -1,0 +1,50 @@
+// A square of cells, which is the unit that's read and written.
+import ./grid { Offset, patch_side }
+import ./tiles { Tile, blank }
+
+const cell_count = patch_side * patch_side
+
+// The cells are in rows, from the top.
+pub type Patch { cells: List<Tile> } where cells.size == cell_count
+
+// A choice of a patch's cells. It has a word for each row, whose bit x stands for column x.
+pub type Mask = [u32; patch_side]
+
+pub const no_cells: Mask = [0; patch_side]
+
+pub fn Patch.blank() -> Patch { Patch { cells: List.filled(cell_count, blank) } }
+
+pub fn Patch.is_blank(self) -> Bool { @cells.all(tile => tile == blank) }
+
+pub fn Patch.tile_at(self, x: Offset, y: Offset) -> Tile { @cells[y * patch_side + x] }
+
+pub fn Patch.row(self, y: Offset) -> [Tile] { @cells[y * patch_side..(y + 1) * patch_side] }
+
+pub fn Patch.paint(edit self, mask: Mask, tile: Tile) {
+  for y, bits in mask {
+    if bits == 0 { continue }
+    edit row = @cells[y * patch_side..(y + 1) * patch_side]
+    for x in 0..patch_side {
+      row[x] = if ((bits >> x) & 1) == 1 { tile } else { row[x] }
+    }
+  }
+}
+
+pub fn Patch.cells_holding(self, tile: Tile) -> Mask {
+  var mask = no_cells
+  for y in 0..patch_side {
+    for x, cell in @row(y) { mask[y] |= u32(cell == tile) << x }
+  }
+
+  mask
+}
+
+pub fn Patch.pack(self) -> List<u8> { tiles.pack(@cells) }
+
+pub fn Patch.unpack(packed: [u8]) -> Patch? {
+  cells = try tiles.unpack(packed)
+  if cells.size == cell_count { Patch { cells } } else { none }
+}
+
+// A patch reads back from its bytes with every cell as it was.
+pub proof fn a_patch_reads_back(patch: Patch) { claim Patch.unpack(patch.pack()) == patch }
