@@ -1,0 +1,75 @@
+// A slow, plain map to compare the real one with. It knows nothing of patches or regions, and
+// shares only its types with the program.
+import ./grid { Area, Point, Span }
+import ./stroke { Stroke }
+import ./tiles { Tile }
+
+// The cells that aren't blank.
+pub data Model { cells: Map<Point, u8> = Map() }
+
+pub fn Model.at(self, point: Point) -> u8 { @cells.get(point) else ' ' }
+
+pub fn Model.set(edit self, point: Point, tile: u8) {
+  if tile == ' ' { _ = @cells.swap_remove(point) } else { @cells[point] = tile }
+}
+
+pub fn Model.apply(edit self, stroke: Stroke) {
+  match stroke {
+    :line(tile, points) => {
+      for point in points { @set(point, tile) }
+      for at in 1..points.size { @line(tile, points[at - 1], points[at]) }
+    }
+    :block(tile, area) => @room(tile, tile, area)
+    :room(wall, floor, area) => @room(wall, floor, area)
+  }
+}
+
+fn Model.line(edit self, tile: u8, from: Point, to: Point) {
+  steps = max((to.x - from.x).abs(), (to.y - from.y).abs())
+  for step in 1..steps {
+    x = from.x + (2 * (to.x - from.x) * step + steps).floor_div(2 * steps)
+    y = from.y + (2 * (to.y - from.y) * step + steps).floor_div(2 * steps)
+    @set(Point { x, y }, tile)
+  }
+}
+
+fn Model.room(edit self, wall: u8, floor: u8, area: Area) {
+  Area { columns, rows } = area
+  for y in rows.first..=rows.last {
+    for x in columns.first..=columns.last {
+      is_inside = columns.first < x < columns.last and rows.first < y < rows.last
+      @set(Point { x, y }, if is_inside { floor } else { wall })
+    }
+  }
+}
+
+// A stroke to generate. It has few tiles and stays near the origin, so that strokes overlap. Four
+// regions meet there, and it reaches four patches of each.
+pub type Sketch = line(Ink, Spot, Spot, Spot) | block(Ink, Spot, Spot) | room(Ink, Ink, Spot, Spot)
+
+pub table Ink | tile: Tile {
+  wall        | '#'
+  floor       | '.'
+  blank       | ' '
+}
+
+pub const reach = 40
+pub type Near = Int where -reach <= it <= reach
+pub data Spot { x: Near, y: Near }
+
+fn Spot.point(self) -> Point { Point { x: @x, y: @y } }
+
+fn area(a: Spot, b: Spot) -> Area {
+  Area {
+    columns: Span { first: min(a.x, b.x), last: max(a.x, b.x) },
+    rows: Span { first: min(a.y, b.y), last: max(a.y, b.y) },
+  }
+}
+
+pub fn Sketch.stroke(self) -> Stroke {
+  match self {
+    :line(ink, a, b, c) => :line(ink.tile, [a.point(), b.point(), c.point()])
+    :block(ink, a, b) => :block(ink.tile, area(a, b))
+    :room(edge, inside, a, b) => :room(edge.tile, inside.tile, area(a, b))
+  }
+}
