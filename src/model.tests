@@ -13,7 +13,8 @@ pub fn Model.set(edit self, point: Point, tile: u8) {
   if tile == ' ' { _ = @cells.swap_remove(point) } else { @cells[point] = tile }
 }
 
-pub fn Model.apply(edit self, stroke: Stroke) {
+// Returns false if the stroke is refused.
+pub fn Model.apply(edit self, stroke: Stroke) -> Bool {
   match stroke {
     :line(tile, points) => {
       for point in points { @set(point, tile) }
@@ -21,7 +22,29 @@ pub fn Model.apply(edit self, stroke: Stroke) {
     }
     :block(tile, area) => @room(tile, tile, area)
     :room(wall, floor, area) => @room(wall, floor, area)
+    :fill(tile, start) => return @fill(tile, start)
   }
+
+  true
+}
+
+// A fill is endless if it gets further from the origin than any paint is.
+fn Model.fill(edit self, tile: u8, start: Point) -> Bool {
+  target = @at(start)
+  if target == tile { return true }
+  furthest = @cells.map((point, _) => max(point.x.abs(), point.y.abs())).max() else 0
+  var seen = Set<Point>(), pending: List<Point> = [start]
+  while pending.pop() is some(point) {
+    if seen.has(point) or @at(point) != target { continue }
+    if max(point.x.abs(), point.y.abs()) > furthest { return false }
+    seen.add(point)
+    for (x, y) in [(0, 1), (0, -1), (1, 0), (-1, 0)] {
+      pending.push(Point { x: point.x + x, y: point.y + y })
+    }
+  }
+
+  for point in seen { @set(point, tile) }
+  true
 }
 
 fn Model.line(edit self, tile: u8, from: Point, to: Point) {
@@ -45,7 +68,11 @@ fn Model.room(edit self, wall: u8, floor: u8, area: Area) {
 
 // A stroke to generate. It has few tiles and stays near the origin, so that strokes overlap. Four
 // regions meet there, and it reaches four patches of each.
-pub type Sketch = line(Ink, Spot, Spot, Spot) | block(Ink, Spot, Spot) | room(Ink, Ink, Spot, Spot)
+pub type Sketch =
+  | line(Ink, Spot, Spot, Spot)
+  | block(Ink, Spot, Spot)
+  | room(Ink, Ink, Spot, Spot)
+  | fill(Ink, Spot)
 
 pub table Ink | tile: Tile {
   wall        | '#'
@@ -71,5 +98,6 @@ pub fn Sketch.stroke(self) -> Stroke {
     :line(ink, a, b, c) => :line(ink.tile, [a.point(), b.point(), c.point()])
     :block(ink, a, b) => :block(ink.tile, area(a, b))
     :room(edge, inside, a, b) => :room(edge.tile, inside.tile, area(a, b))
+    :fill(ink, a) => :fill(ink.tile, a.point())
   }
 }

@@ -1,19 +1,27 @@
 // The things that a player can do to the map, and the cells that each of them paints.
 import ./coat { Coat }
-import ./grid { Area, Point, Span }
+import ./flood { flood }
+import ./grid { Area, PatchId, Point, RegionId, Span }
+import ./patch { Patch }
 import ./tiles { Tile }
 
 pub type Stroke =
   | line(tile: Tile, through: List<Point>)
   | block(tile: Tile, area: Area)
   | room(wall: Tile, floor: Tile, area: Area)
+  | fill(tile: Tile, start: Point)
 
-// The stroke's coats, in the order that they go on.
-pub fn Stroke.coats(self) -> List<Coat> {
+// The stroke's coats, in the order that they go on. Only a fill looks at the map.
+pub fn Stroke.coats<E>(
+  self,
+  painted_regions: [RegionId],
+  read_patch: fn(PatchId) -> Patch fails E,
+) -> List<Coat> {
   match self {
     :line(tile, points) => [line(tile, points)]
     :block(tile, area) => [block(tile, area)]
     :room(wall, floor, area) => [block(floor, area), outline(wall, area)]
+    :fill(tile, start) => [flood(tile, start, painted_regions, read_patch)]
   }
 }
 

@@ -1,12 +1,14 @@
-import ./grid { PatchId }
+import random
+import ./flood { NotEnclosed }
 import ./model { Model, Sketch }
-import ./patch { Patch }
 
 // A map in memory.
 data Sheet { patches: Map<PatchId, Patch> = Map() }
 
 fn Sheet.apply(edit self, stroke: Stroke) {
-  for coat in stroke.coats() {
+  regions = @patches.map((id, _) => id.region())
+  coats = stroke.coats(regions, id => @patches.get(id) else Patch.blank())
+  for coat in coats {
     for region, masks in coat.masks {
       for slot, mask in masks {
         @patches.get_or_insert(region.patch(slot), Patch.blank()).paint(mask, coat.tile)
@@ -33,8 +35,12 @@ fn at(x: Int, y: Int) -> Point { Point { x, y } }
 fn check_against_model(strokes: [Stroke]) {
   var sheet = Sheet {}, model = Model {}
   for stroke in strokes {
-    sheet.apply(stroke)
-    model.apply(stroke)
+    if model.apply(stroke) {
+      sheet.apply(stroke)
+    } else {
+      expect sheet.apply(stroke) fails NotEnclosed { .. }
+    }
+
     expect sheet.as_model() == model
   }
 }
@@ -56,4 +62,55 @@ test "strokes reach the last cells that a number can name" {
   first = each(Int.min_value(), Int.max_value() - 40)
   (a, b) = (at(first, first), at(first + 40, first + 40))
   check_against_model([:room('#', '.', Area.between(a, b)), :line('+', [b, a]), :line('o', [a])])
+}
+
+test "a fill follows a winding cave as a plain one does" (seed: u32) {
+  var rng = random.new(seed), sheet = Sheet {}
+  sheet.apply(:room('#', ' ', Area.between(at(-40, -40), at(40, 40))))
+  for _ in 0..3000 {
+    sheet.apply(:line('#', [at(rng.below(80) - 40, rng.below(80) - 40)]))
+  }
+
+  var model = sheet.as_model()
+  for tile in "abcd".bytes {
+    stroke = Stroke.fill(tile, at(rng.below(80) - 40, rng.below(80) - 40))
+    sheet.apply(stroke)
+    expect model.apply(stroke) and sheet.as_model() == model
+  }
+}
+
+test "a slanted wall holds a fill, and a gap of one cell lets it out" {
+  var sheet = Sheet {}
+  sheet.apply(:line('#', [at(0, -40), at(40, 0), at(0, 40), at(-40, 0), at(0, -40)]))
+  sheet.apply(:fill('~', at(0, 0)))
+  expect sheet.as_model().cells.count((_, tile) => tile == '~') == 39 * 39 + 40 * 40
+
+  sheet.apply(:fill(' ', at(0, 0)))
+  sheet.apply(:line(' ', [at(20, 20)]))
+  expect sheet.apply(:fill('~', at(0, 0))) fails NotEnclosed { .. }
+}
+
+test "a fill crosses a whole unpainted region, if walls are around it" {
+  var sheet = Sheet {}
+  sheet.apply(:line('#', [at(-1, -1), at(512, -1), at(512, 512), at(-1, 512), at(-1, -1)]))
+  sheet.apply(:fill('~', at(200, 200)))
+  expect sheet.as_model().cells.count((_, tile) => tile == '~') == 512 * 512
+}
+
+test "an open fill is refused at once, though there's paint far away on every side" {
+  far = 1_000_000_000_000
+  var sheet = Sheet {}
+  for point in [at(far, 0), at(-far, 0), at(0, far), at(0, -far)] {
+    sheet.apply(:line('#', [point]))
+  }
+
+  expect sheet.apply(:fill('~', at(0, 0))) fails NotEnclosed { .. }
+}
+
+test "a fill stops at the last cells that a number can name" {
+  first = each(Int.min_value(), Int.max_value() - 2)
+  var sheet = Sheet {}
+  sheet.apply(:block('.', Area.between(at(first, first), at(first + 2, first + 2))))
+  sheet.apply(:fill('~', at(first, first)))
+  expect sheet.as_model().cells.values() == "~~~~~~~~~".bytes
 }
