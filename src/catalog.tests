@@ -1,0 +1,32 @@
+import system { FakeDisk }
+
+with Fs, Disk, FileInfo, FileControl = FakeDisk.new()
+
+test "a catalog reads back as it was committed" (catalog: Catalog) {
+  create("map")
+  expect begin_reading("map").catalog == Catalog {}
+  commit("map", catalog)
+  expect begin_writing("map").catalog == catalog
+}
+
+test "a catalog that's damaged or cut short is refused" (catalog: Catalog, position: u16) {
+  var saved = encode(catalog)
+  at = Int(position) % saved.size
+  expect decode(saved[..at]) is none
+  saved[at] ^= 1
+  expect decode(saved) is none
+}
+
+test "a folder with no catalog isn't taken for an empty map" {
+  expect begin_reading("map") fails FolderError.no_map
+  Fs.files["map/region.0.0.0"] = [1]
+  expect begin_writing("map") fails FolderError.no_map
+  expect create("map") fails FolderError.not_empty
+}
+
+test "a commit whose last sync fails doesn't say that nothing happened" {
+  create("map")
+  Disk.syncs_before_failure = 1
+  expect commit("map", Catalog { strokes: 1 }) fails Unconfirmed { .. }
+  expect begin_reading("map").catalog.strokes == 1
+}

@@ -1,0 +1,148 @@
+// A region file. It holds packed patches and a directory of them, in any order and with gaps
+// between. It has no header to overwrite: only the catalog says where the live directory is.
+import bytes { Bytes }
+import crc
+import io
+import ./grid { RegionId, Slot }
+import ./patch { Patch }
+import ./space { Extent, Space }
+
+// Some bytes in a region file. Their checksum is kept by whatever points to them, so stale bytes
+// are caught as well as damaged ones.
+pub data Blob { extent: Extent, checksum: u32 }
+
+// A blank patch has no entry.
+data Directory { patches: Map<Slot, Blob> }
+Directory is Bytes { is_saved = true }
+
+// What the catalog knows of a region.
+pub data Head {
+  generation: Size,  // This is part of the file's name, and goes up when the region is tidied.
+  directory: Blob,
+  live_bytes: Size,  // The directory and its patches. The rest of the file is waste.
+}
+
+pub data Damaged { file: Text }
+
+pub Damaged is Shown {
+  fn text(self) -> LogLine { "{@file} is damaged" }
+}
+
+// A region as it was committed. One that has never been written has no file and no live extents.
+pub type Region {
+  id: RegionId,
+  generation: Size,
+  file: io.File?,
+  directory: Directory,
+  directory_extent: Extent?,
+}
+
+pub fn file_name(id: RegionId, generation: Int) -> Text { "region.{id.x}.{id.y}.{generation}" }
+
+pub fn Region.empty(id: RegionId, generation: Size) -> Region {
+  Region {
+    id,
+    generation,
+    file: none,
+    directory: Directory { patches: Map() },
+    directory_extent: none,
+  }
+}
+
+pub fn Region.open(folder: Path, id: RegionId, head: Head) -> Region {
+  file = io.open("{folder}/{file_name(id, head.generation)}")
+  encoded = read_blob(file, head.directory)
+  directory = bytes.try_decode<Directory>(encoded) else fail Damaged { file: file.name }
+  Region {
+    id,
+    generation: head.generation,
+    file,
+    directory,
+    directory_extent: head.directory.extent,
+  }
+}
+
+pub fn Region.slots(self) -> List<Slot> { @directory.patches.keys() }
+
+pub fn Region.patch(self, slot: Slot) -> Patch {
+  blob = @directory.patches.get(slot) else return Patch.blank()
+  file = @file else panic("a region that has patches was opened from a file")
+  Patch.unpack(read_blob(file, blob)) else fail Damaged { file: file.name }
+}
+
+fn read_blob(file: io.File, blob: Blob) -> List<u8> {
+  claim if succeeds { crc.crc32c(0, result) == blob.checksum }
+
+  contents = file.read_exact(blob.extent.at, blob.extent.size) else fail Damaged { file: file.name }
+  if crc.crc32c(0, contents) != blob.checksum { fail Damaged { file: file.name } }
+  contents
+}
+
+fn Region.vacant_space(self) -> Space {
+  claim @is_protected_by(result)
+
+  var live = @directory.patches.values().map(blob => blob.extent)
+  if @directory_extent is some(extent) { live.push(extent) }
+  Space.around(live)
+}
+
+spec fn Region.is_protected_by(self, space: Space) -> Bool {
+  (every _, blob in @directory.patches { space.protects(blob.extent) })
+    and (@directory_extent is not some(extent) or space.protects(extent))
+}
+
+// No live patch or directory has a byte in `from..to`.
+spec fn Region.is_vacant(self, from: Int, to: Int) -> Bool {
+  (every _, blob in @directory.patches { misses(blob.extent, from, to) })
+    and (@directory_extent is not some(extent) or misses(extent, from, to))
+}
+
+spec fn misses(extent: Extent, from: Int, to: Int) -> Bool {
+  extent.at + extent.size <= from or to <= extent.at
+}
+
+// Writes the changed patches and a new directory into vacant space, and returns the head that would
+// commit them. Until that's in the catalog, the region reads as it did. Returns none, and writes
+// nothing, if the region would be all blank.
+pub fn Region.stage(take self, folder: Path, changes: Map<Slot, Patch>) -> Head? {
+  // No write touches a live patch or the live directory, and nor does cutting the file short.
+  claim before io.File.write_at(_, at, contents) { (old self).is_vacant(at, at + contents.size) }
+  claim before io.File.resize(_, size) {
+    every to: Int { (old self).is_vacant(size, to) }
+  }
+
+  // There's no head to commit until all that was written has been synced.
+  claim if succeeds {
+    after io.File.write_at(_, _, _) returned _ { io.File.sync returned _ }
+  }
+
+  claim if succeeds { io.File.write_at never failed }
+
+  var patches = copy @directory.patches
+  patches.retain((slot, _) => not changes.has(slot))
+  if patches.is_empty() and changes.all((_, patch) => patch.is_blank()) { return none }
+
+  var space = @vacant_space()
+  file = io.open_to_write("{folder}/{file_name(@id, @generation)}", create: @file is none)
+
+  // If an earlier run's sync failed, the blocks that it added may lose whatever is written to them
+  // until they've been cut off.
+  if file.size() > space.end { file.resize(space.end) }
+
+  for slot, patch in changes {
+    invariant @is_protected_by(space)
+
+    if not patch.is_blank() { patches[slot] = write_blob(file, edit space, patch.pack()) }
+  }
+
+  patch_bytes = patches.values().sum(blob => blob.extent.size)
+  directory = write_blob(file, edit space, bytes.encode(Directory { patches }))
+  file.sync()
+  Head { generation: @generation, directory, live_bytes: patch_bytes + directory.extent.size }
+}
+
+fn write_blob(file: io.File, edit space: Space, contents: [u8]) -> Blob {
+  extent = space.allocate(contents.size)
+  file.write_at(extent.at, contents)
+  Blob { extent, checksum: crc.crc32c(0, contents) }
+}
