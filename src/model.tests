@@ -13,6 +13,16 @@ pub fn Model.set(edit self, point: Point, tile: u8) {
   if tile == ' ' { _ = @cells.swap_remove(point) } else { @cells[point] = tile }
 }
 
+pub fn Model.printed(self, area: Area) -> Text {
+  var text = ""
+  for y in area.rows.first..=area.rows.last {
+    for x in area.columns.first..=area.columns.last { text.push_char(Char(@at(Point { x, y }))) }
+    text.push('\n')
+  }
+
+  text
+}
+
 // Returns false if the stroke is refused.
 pub fn Model.apply(edit self, stroke: Stroke) -> Bool {
   match stroke {
@@ -74,6 +84,8 @@ pub type Sketch =
   | room(Ink, Ink, Spot, Spot)
   | fill(Ink, Spot)
 
+pub type Sketches = List<Sketch> where it.size <= 8
+
 pub table Ink | tile: Tile {
   wall        | '#'
   floor       | '.'
@@ -86,7 +98,9 @@ pub data Spot { x: Near, y: Near }
 
 fn Spot.point(self) -> Point { Point { x: @x, y: @y } }
 
-fn area(a: Spot, b: Spot) -> Area {
+pub const sketched_area = area(Spot { x: -reach, y: -reach }, Spot { x: reach, y: reach })
+
+pub fn area(a: Spot, b: Spot) -> Area {
   Area {
     columns: Span { first: min(a.x, b.x), last: max(a.x, b.x) },
     rows: Span { first: min(a.y, b.y), last: max(a.y, b.y) },

@@ -1,6 +1,6 @@
 import random
 import ./flood { NotEnclosed }
-import ./model { Model, Sketch }
+import ./model { Model, Sketches }
 
 // A map in memory.
 data Sheet { patches: Map<PatchId, Patch> = Map() }
@@ -44,8 +44,6 @@ fn check_against_model(strokes: [Stroke]) {
     expect sheet.as_model() == model
   }
 }
-
-type Sketches = List<Sketch> where it.size <= 8
 
 test "strokes paint the cells that a plain map does" (sketches: Sketches) {
   check_against_model(sketches.map(sketch => sketch.stroke()))

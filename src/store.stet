@@ -1,0 +1,93 @@
+// Saves strokes in a map's folder, and reads areas back.
+//
+// A stroke is staged in each region that it changes, and then committed by one new catalog. Staging
+// alters nothing that the old catalog leads to, so there's nothing to recover after a crash.
+import lru { Lru }
+import ./catalog { Catalog }
+import ./coat { Coat }
+import ./grid { Area, RegionId, Slot }
+import ./patch { Patch }
+import ./picture { Picture }
+import ./region { Region }
+import ./stroke { Stroke }
+
+// A fill may cross more regions than a process can have files open.
+const max_open_regions = 128
+
+pub type Outcome = landed(number: Int, patches: Int, regions: Int) | unchanged
+
+pub fn apply(folder: Path, stroke: Stroke) -> Outcome {
+  // A stroke has one commit, after all of its staging, and none if any of that failed.
+  claim catalog.commit.calls.size <= 1
+  claim before catalog.commit(_, _) { Region.stage never failed }
+  claim before Region.stage(_, _, _) {
+    catalog.begin_writing returned _ and catalog.commit never called
+  }
+
+  // It's said to have landed exactly when that commit succeeded.
+  claim if succeeds { (result is not :unchanged) == (catalog.commit returned _) }
+
+  turn = catalog.begin_writing(folder)
+  coats = lay_out(folder, turn.catalog, stroke)
+  var next = copy turn.catalog, patch_count = 0, region_count = 0
+  for id in Set.of(coats.flat_map(coat => coat.masks.keys())) {
+    region = open_region(folder, turn.catalog, id)
+    changes = changed_patches(region, id, coats)
+    if changes.is_empty() { continue }
+    match region.stage(folder, changes) {
+      some(head) => next.regions[id] = head
+      none => _ = next.regions.swap_remove(id)
+    }
+
+    patch_count += changes.size
+    region_count += 1
+  }
+
+  if region_count == 0 { return :unchanged }
+  next.strokes += 1
+  catalog.commit(folder, next)
+  :landed(next.strokes, patch_count, region_count)
+}
+
+fn lay_out(folder: Path, committed: Catalog, stroke: Stroke) -> List<Coat> {
+  var open = Lru<RegionId, Region>(max_open_regions, max_weight: 0)
+  stroke.coats(committed.regions.keys(), id => {
+    if open.lookup(id.region()) is some(region) { return region.patch(id.slot()) }
+    region = open_region(folder, committed, id.region())
+    patch = region.patch(id.slot())
+    _ = open.put(id.region(), region, weight: 0)
+    patch
+  })
+}
+
+fn changed_patches(region: Region, id: RegionId, coats: [Coat]) -> Map<Slot, Patch> {
+  var changes = Map<Slot, Patch>()
+  for slot in Set.of(coats.flat_map(coat => coat.masks.get(id)?.keys() else [])) {
+    before = region.patch(slot)
+    var after = copy before
+    for coat in coats { after.paint(coat.mask(id.patch(slot)), coat.tile) }
+    if after != before { changes[slot] = after }
+  }
+
+  changes
+}
+
+// The lock is released on return, so that a slow printer doesn't hold up the game.
+pub fn picture_of(folder: Path, area: Area) -> Picture {
+  turn = catalog.begin_reading(folder)
+  var picture = Picture(area)
+  for id, head in turn.catalog.regions {
+    if not area.touches_region(id) { continue }
+    region = Region.open(folder, id, head)
+    for slot in region.slots() {
+      if area.touches_patch(id.patch(slot)) { picture.add(id.patch(slot), region.patch(slot)) }
+    }
+  }
+
+  picture
+}
+
+fn open_region(folder: Path, committed: Catalog, id: RegionId) -> Region {
+  head = committed.regions.get(id) else return Region.empty(id, generation: 0)
+  Region.open(folder, id, head)
+}

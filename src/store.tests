@@ -1,0 +1,57 @@
+import system { FakeDisk }
+import ./flood { NotEnclosed }
+import ./grid { Point }
+import ./model { Model, Sketches, sketched_area }
+
+with Fs, Disk, FileInfo, FileControl = FakeDisk.new()
+
+fn at(x: Int, y: Int) -> Point { Point { x, y } }
+
+fn printed(area: Area) -> Text {
+  var output = List<u8>()
+  picture_of("map", area).print(piece => output.extend(piece))
+  output.utf8_lossy()
+}
+
+test "any area of the saved map prints as a plain map's does" (
+  sketches: Sketches,
+  a: model.Spot,
+  b: model.Spot,
+) {
+  catalog.create("map")
+  var plain = Model {}
+  for sketch in sketches {
+    before = copy plain
+    if plain.apply(sketch.stroke()) {
+      expect (apply("map", sketch.stroke()) is :unchanged) == (plain == before)
+    } else {
+      expect apply("map", sketch.stroke()) fails NotEnclosed { .. }
+    }
+  }
+
+  for area in [sketched_area, model.area(a, b)] { expect printed(area) == plain.printed(area) }
+}
+
+test "a stroke rewrites only the patches in which a cell changed" {
+  catalog.create("map")
+  floor = Stroke.block('.', Area.between(at(-40, -40), at(40, 40)))
+  expect apply("map", floor) == :landed(1, 16, 4)
+  expect apply("map", :line('#', [at(5, 5)])) == :landed(2, 1, 1)
+
+  before = copy Fs.files
+  expect apply("map", floor) == :landed(3, 1, 1)
+  changed = before.keys().filter(name => Fs.files[name] != before[name])
+  expect changed.sorted() == ["map/catalog", "map/region.0.0.0"]
+
+  after = copy Fs.files
+  expect apply("map", floor) == :unchanged
+  expect Fs.files == after
+}
+
+test "the furthest corners of the map are saved and printed" {
+  (x, y) = (each(Int.min_value(), Int.max_value() - 2), each(Int.min_value(), Int.max_value() - 2))
+  area = Area.between(at(x, y), at(x + 2, y + 2))
+  catalog.create("map")
+  expect apply("map", :room('#', '.', area)) == :landed(1, 1, 1)
+  expect printed(area) == "###\n#.#\n###\n"
+}
