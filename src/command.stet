@@ -1,0 +1,40 @@
+// The commands, as a player types them. The comments here are the program's help.
+import cli
+import ./grid { Point }
+import ./tiles { Tile, blank }
+
+pub type Command =
+  | new  // start a blank map in the folder MAP
+  | paint(tile: TileName, points: Points)  // paint one cell, or lines through several
+  | block(tile: TileName, corner: Point, opposite: Point)  // paint a solid rectangle
+  | room(corner: Point, opposite: Point, RoomTiles)  // stamp a floor with a wall around it
+  | fill(tile: TileName, start: Point)  // flood the like cells that are joined to one
+  | show(corner: Point, opposite: Point)  // print an area
+
+pub Command is cli.Cli
+
+pub type Points = List<Point> where it.size > 0
+
+pub data RoomTiles {
+  wall: TileName = TileName { tile: '#' },
+  floor: TileName = TileName { tile: '.' },
+}
+
+pub RoomTiles is cli.Cli { wall as "--wall TILE", floor as "--floor TILE" }
+
+// A tile is typed as itself, except that a space is the word "blank".
+pub data TileName { tile: Tile }
+
+pub TileName is Shown, FromText {
+  misfit = "must be one printable ASCII character, or the word blank"
+
+  fn text(self) -> Text {
+    if @tile == blank { "blank" } else { "{Char(@tile)}" }
+  }
+
+  fn read(text: Str) -> TileName? {
+    if text == "blank" { return TileName { tile: blank } }
+    [byte] = text.bytes else return none
+    TileName { tile: try Tile.of(byte) }
+  }
+}
