@@ -18,6 +18,10 @@ pub data Catalog {
 
 Catalog is Bytes { is_saved = true }
 
+pub fn Catalog.set_head(edit self, id: RegionId, staged: Head?) {
+  if staged is some(head) { @regions[id] = head } else { _ = @regions.swap_remove(id) }
+}
+
 pub type FolderError = no_map | not_empty
 
 pub FolderError is Shown {

@@ -10,6 +10,8 @@ pub type Command =
   | room(corner: Point, opposite: Point, RoomTiles)  // stamp a floor with a wall around it
   | fill(tile: TileName, start: Point)  // flood the like cells that are joined to one
   | show(corner: Point, opposite: Point)  // print an area
+  | info  // count the strokes, and list each region's size and waste
+  | tidy(TidyOptions)  // give wasted space back, the most wasteful region first
 
 pub Command is cli.Cli
 
@@ -21,6 +23,10 @@ pub data RoomTiles {
 }
 
 pub RoomTiles is cli.Cli { wall as "--wall TILE", floor as "--floor TILE" }
+
+pub data TidyOptions {
+  regions: Size?,  // stop after this many
+}
 
 // A tile is typed as itself, except that a space is the word "blank".
 pub data TileName { tile: Tile }

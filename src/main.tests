@@ -35,6 +35,24 @@ test "each kind of stroke is saved, where four regions meet" with scenarios {
   })
 }
 
+test "tidy goes down the list that info prints" with scenarios {
+  with_new_map(() => {
+    for command in ["room -9,0 40,40", "paint x -5,5 5,5", "paint x 0,-1", "paint blank 0,-1"] {
+      _ = output(command)
+    }
+
+    expect output("info").lines() == [
+      "4 strokes, 2 regions",
+      "region -1,0: 460 bytes, 203 wasted",
+      "region 0,0: 407 bytes, 91 wasted",
+    ]
+    expect output("tidy --regions 1").lines()
+      == ["removed 1 leftover file", "tidied region -1,0, which wasted 203 bytes"]
+    expect output("tidy") == "tidied region 0,0, which wasted 91 bytes\n"
+    expect output("tidy") == ""
+  })
+}
+
 test "a refused command says why, and changes nothing" with scenarios {
   with_new_map(() => {
     _ = output("paint x 0,0")

@@ -37,7 +37,19 @@ pub type Region {
   directory_extent: Extent?,
 }
 
-pub fn file_name(id: RegionId, generation: Int) -> Text { "region.{id.x}.{id.y}.{generation}" }
+pub fn path(folder: Path, id: RegionId, generation: Size) -> Path {
+  "{folder}/{file_name(id, generation)}"
+}
+
+fn file_name(id: RegionId, generation: Size) -> Text { "region.{id.x}.{id.y}.{generation}" }
+
+// Accepts only the exact spelling that `file_name` gives, so nobody's own file is taken for one.
+pub fn parse_file_name(name: Str) -> (RegionId, Size)? {
+  [_, x, y, number] = name.split('.').list() else return none
+  id = RegionId { x: try x.to_int(), y: try y.to_int() }
+  generation = try Size.of(try number.to_int())
+  if file_name(id, generation) == name { (id, generation) } else { none }
+}
 
 pub fn Region.empty(id: RegionId, generation: Size) -> Region {
   Region {
@@ -50,7 +62,7 @@ pub fn Region.empty(id: RegionId, generation: Size) -> Region {
 }
 
 pub fn Region.open(folder: Path, id: RegionId, head: Head) -> Region {
-  file = io.open("{folder}/{file_name(id, head.generation)}")
+  file = io.open(path(folder, id, head.generation))
   encoded = read_blob(file, head.directory)
   directory = bytes.try_decode<Directory>(encoded) else fail Damaged { file: file.name }
   Region {
@@ -123,7 +135,7 @@ pub fn Region.stage(take self, folder: Path, changes: Map<Slot, Patch>) -> Head?
   if patches.is_empty() and changes.all((_, patch) => patch.is_blank()) { return none }
 
   var space = @vacant_space()
-  file = io.open_to_write("{folder}/{file_name(@id, @generation)}", create: @file is none)
+  file = io.open_to_write(path(folder, @id, @generation), create: @file is none)
 
   // If an earlier run's sync failed, the blocks that it added may lose whatever is written to them
   // until they've been cut off.

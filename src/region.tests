@@ -1,7 +1,7 @@
 import system { FakeDisk }
 
 const id = RegionId { x: -2, y: 3 }
-const path = "map/region.-2.3.0"
+const region_file = "map/region.-2.3.0"
 
 fn disk_with_folder() -> FakeDisk {
   var disk = FakeDisk.new()
@@ -49,7 +49,7 @@ test "the old and the new region are both whole after a change is staged" (chang
 test "a replaced patch's space is used again, once its replacement is committed" {
   var head: Head? = none
   for turn in 0..20 { head = stage_one(head, 7, u32(0x5555_5555) << (turn % 2)) }
-  expect 2 * 1024 < io.read(path).size < 3 * 1024
+  expect 2 * 1024 < io.read(region_file).size < 3 * 1024
 }
 
 test "only the changed patch and the directory are written" {
@@ -68,11 +68,11 @@ fn first_patch(head: Head) -> Patch { region_at(head).patch(0) }
 
 test "damage to any byte is reported, and so is a file that's cut short" {
   head = try stage_one(none, 0, 1)
-  saved = io.read(path)
+  saved = io.read(region_file)
   expect head.live_bytes == saved.size
   for at in 0..saved.size {
     for damaged in [concat([saved[..at], [saved[at] ^ 1], saved[at + 1..]]), copy saved[..at]] {
-      io.save(path, damaged)
+      io.save(region_file, damaged)
       expect first_patch(head) fails Damaged { .. }
     }
   }

@@ -34,11 +34,7 @@ pub fn apply(folder: Path, stroke: Stroke) -> Outcome {
     region = open_region(folder, turn.catalog, id)
     changes = changed_patches(region, id, coats)
     if changes.is_empty() { continue }
-    match region.stage(folder, changes) {
-      some(head) => next.regions[id] = head
-      none => _ = next.regions.swap_remove(id)
-    }
-
+    next.set_head(id, region.stage(folder, changes))
     patch_count += changes.size
     region_count += 1
   }

@@ -1,0 +1,68 @@
+import system { FakeDisk }
+import ./grid { Point }
+import ./model { Sketches, sketched_area }
+import ./store
+
+with Fs, Disk, FileInfo, FileControl = FakeDisk.new()
+
+fn printed() -> List<u8> {
+  var output = List<u8>()
+  store.picture_of("map", sketched_area).print(piece => output.extend(piece))
+  output
+}
+
+fn usages() -> List<Usage> { survey("map", catalog.begin_reading("map").catalog) }
+
+test "tidying changes no cell, and leaves no waste" (first: Sketches, second: Sketches) {
+  catalog.create("map")
+  for session in [first, second] {
+    for sketch in session {
+      if sketch is not :fill(_, _) { _ = store.apply("map", sketch.stroke()) }
+    }
+
+    (cells, waste) = (printed(), usages().map(usage => usage.wasted_bytes))
+    report = tidy("map", min_waste: 1)
+    expect printed() == cells
+    expect report.tidied.map(usage => usage.wasted_bytes)
+      == waste.filter(bytes => bytes > 0).sorted().reversed()
+    expect usages().all(usage => usage.wasted_bytes == 0)
+    expect Fs.files.size == 1 + usages().size
+  }
+}
+
+fn chosen(wastes: [Size], min_waste: Size, limit: Size) -> List<Int> {
+  regions = List.filled_by(wastes.size, x => {
+    Usage { id: RegionId { x, y: 0 }, file_bytes: 100, wasted_bytes: wastes[x] }
+  })
+
+  choose(regions, min_waste, limit).map(usage => usage.id.x)
+}
+
+test "regions are chosen by their waste, and a tie keeps its order" {
+  expect chosen([5, 9, 0, 9, 4], min_waste: 5, limit: 9) == [1, 3, 0]
+  expect chosen([5, 9, 0, 9, 4], min_waste: 1, limit: 1) == [1]
+  expect chosen([5], min_waste: 1, limit: 0).is_empty()
+  expect chosen([], min_waste: 1, limit: 9).is_empty()
+}
+
+test "only region files that the catalog doesn't name are removed, even from a full disk" {
+  catalog.create("map")
+  _ = store.apply("map", :line('#', [Point { x: 0, y: 0 }]))
+  for name in ["notes.txt", "region.0.0.0.bak", "region.00.0.1", "region.0.0", "other.0.0.1"] {
+    io.save("map/{name}", "mine")
+  }
+
+  kept = io.list_names("map")
+  for name in ["region.0.0.1", "region.-7.2.0"] { io.save("map/{name}", "left over") }
+  Fs.free_bytes = 0
+  expect tidy("map", min_waste: 1) == Report { leftovers: 2, tidied: [] }
+  expect io.list_names("map") == kept
+}
+
+test "nothing is removed while a live file is missing" {
+  catalog.create("map")
+  _ = store.apply("map", :line('#', [Point { x: 0, y: 0 }]))
+  io.rename("map/region.0.0.0", "map/region.0.0.1")
+  expect tidy("map", min_waste: 1) fails io.Error { reason: :missing, .. }
+  expect io.exists("map/region.0.0.1")
+}
