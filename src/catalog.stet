@@ -68,11 +68,14 @@ pub fn begin_writing(folder: Path) -> Turn {
   turn
 }
 
+pub fn fail_if_missing(folder: Path) {
+  if not io.exists(path(folder)) { fail FolderError.no_map }
+}
+
 fn take_turn(folder: Path, is_shared: Bool) -> Turn {
-  path: Path = "{folder}/catalog"
-  if not io.exists(path) { fail FolderError.no_map }
+  fail_if_missing(folder)
   lock = io.lock("{folder}/", shared: is_shared)
-  catalog = decode(io.read(path)) else fail Damaged { file: path.display() }
+  catalog = decode(io.read(path(folder))) else fail Damaged { file: path(folder).display() }
   Turn { catalog, lock }
 }
 
@@ -80,11 +83,13 @@ fn take_turn(folder: Path, is_shared: Bool) -> Turn {
 pub fn commit(folder: Path, catalog: Catalog) {
   claim if succeeds { io.save(durable: true) returned _ }
 
-  io.save("{folder}/catalog", encode(catalog)) catch e {
+  io.save(path(folder), encode(catalog)) catch e {
     if e.reason is :other { fail Unconfirmed { cause: e } }
     fail e
   }
 }
+
+fn path(folder: Path) -> Path { "{folder}/catalog" }
 
 fn encode(catalog: Catalog) -> List<u8> {
   body = bytes.encode(catalog)

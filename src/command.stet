@@ -12,6 +12,7 @@ pub type Command =
   | show(corner: Point, opposite: Point)  // print an area
   | info  // count the strokes, and list each region's size and waste
   | tidy(TidyOptions)  // give wasted space back, the most wasteful region first
+  | play  // take commands from standard input, one to a line, and then tidy
 
 pub Command is cli.Cli
 

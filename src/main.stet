@@ -1,10 +1,7 @@
 // campaign MAP COMMAND
-//
-// Exits with 1 if a command was refused, 2 if it was mistyped, and 3 if a file was damaged or
-// couldn't be read or written.
 import cli
 import io
-import ./catalog
+import ./catalog { FolderError }
 import ./command { Command }
 import ./flood { NotEnclosed }
 import ./grid { Area }
@@ -12,17 +9,65 @@ import ./store
 import ./stroke { Stroke }
 import ./tidy
 
+// The exit codes.
+const refused: u8 = 1
+const mistyped: u8 = 2
+const file_failed: u8 = 3
+
+// The end of a session only tidies a region if that gives back a whole block of the disk.
+const worthwhile_waste = 4096
+
 // Keeps an endless tabletop map in the folder MAP. A point is X,Y, with y growing downward. A tile
 // is one character, or the word blank.
 data Options { map: cli.File, command: Command }
 
 Options is cli.Cli { map as "MAP", command as "COMMAND" }
 
+data AlreadyPlaying {}
+
+AlreadyPlaying is Shown {
+  fn text(self) -> LogLine { "a session is already under way" }
+}
+
 fn main() -> u8 {
   options = cli.read<Options>("campaign") catch e { return cli.report(e) }
-  run(options.map.path(), options.command) catch e {
-    exit_code: u8 = if e is NotEnclosed(_) | catalog.FolderError(_) { 1 } else { 3 }
-    return io.report(exit_code, "campaign: {e}")
+  folder = options.map.path()
+  if options.command is not :play { return attempt(folder, options.command, "campaign") }
+  play(folder) catch e {
+    io.report(if e is FolderError(_) { refused } else { file_failed }, "campaign: {e}")
+  }
+}
+
+// A session. It holds the map's lock only during each command, so others can look on or paint too.
+fn play(folder: Path) -> u8 {
+  catalog.fail_if_missing(folder)  // Report a wrong folder before anything is typed.
+  var input = io.stdin(), line_number = 0
+  while input.read_line() is some(line) {
+    line_number += 1
+    exit_code = play_line(folder, line.utf8_lossy(), "campaign: line {line_number}")
+
+    // A person can try again, but a script's later strokes may depend on the one that failed.
+    if exit_code != 0 and not Terminal.is_terminal(:input) { return exit_code }
+  }
+
+  show_tidying(tidy.tidy(folder, min_waste: worthwhile_waste))
+  0
+}
+
+fn play_line(folder: Path, line: Str, prefix: LogLine) -> u8 {
+  if line.is_blank() or line.trim_start().starts_with("#") { return 0 }
+  command = cli.parse<Command>("campaign MAP", line.words().list()) catch e {
+    return if e.reason is :help { cli.report(e) } else { io.report(mistyped, "{prefix}: {e}") }
+  }
+
+  attempt(folder, command, prefix)
+}
+
+// Runs a command, reports any failure after `prefix`, and returns the exit code.
+fn attempt(folder: Path, command: Command, prefix: LogLine) -> u8 {
+  run(folder, command) catch e {
+    is_refusal = e is NotEnclosed(_) | FolderError(_) | AlreadyPlaying(_)
+    return io.report(if is_refusal { refused } else { file_failed }, "{prefix}: {e}")
   }
 
   0
@@ -38,6 +83,7 @@ fn run(folder: Path, command: Command) {
     :show(a, b) => show(folder, Area.between(a, b))
     :info => show_usage(folder)
     :tidy(options) => show_tidying(tidy.tidy(folder, min_waste: 1, limit: options.regions))
+    :play => fail AlreadyPlaying {}
   }
 }
 

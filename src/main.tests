@@ -1,6 +1,6 @@
 // These tests run the real main on a simulated machine.
 import server/scenarios {
-  CommandResult, read_file_bytes, remove_file, run_command, start_command, write_file,
+  CommandResult, becomes_true, read_file_bytes, remove_file, run_command, start_command, write_file,
 }
 
 fn with_new_map(scene: fn()) {
@@ -53,6 +53,48 @@ test "tidy goes down the list that info prints" with scenarios {
   })
 }
 
+test "a session runs each line, and then tidies the regions that are worth it" with scenarios {
+  with_new_map(() => {
+    script =
+      "# The moor\nblock . 0,0 511,511\n\nfill ~ 9,9\r\npaint # -1,0\npaint # -2,0\nshow -2,0 1,0"
+    lines = output("play", input: script).lines().map(line => Text(line))
+    expect lines[..5] == [
+      "stroke 1: 256 patches in 1 region",
+      "stroke 2: 256 patches in 1 region",
+      "stroke 3: 1 patch in 1 region",
+      "stroke 4: 1 patch in 1 region",
+      "##~~",
+    ]
+    expect lines.size == 6 and lines[5].starts_with("tidied region 0,0, ")
+    expect output("tidy").starts_with("tidied region -1,0, ")
+  })
+}
+
+test "a script stops at its first failure, and keeps the strokes before it" with scenarios {
+  (line, exit_code) = each(("fill o 9,9", 1), ("play", 1), ("new", 1), ("dig 1,0", 2))
+  with_new_map(() => {
+    result = run_command("map play", input: "paint x 0,0\n{line}\npaint x 1,0\n")
+    expect result.exit_code == exit_code and result.stderr.starts_with("campaign: line 2: ")
+    expect output("show 0,0 1,0") == "x \n"
+    expect run_command("mop play").exit_code == 1
+  })
+}
+
+test "a session at a terminal outlasts a mistake, and shares the map meanwhile" with scenarios {
+  with_new_map(() => {
+    session = start_command("map play", has_terminal: true)
+    session.type_text("dig\nhelp\npaint a 0,0\n")
+    expect becomes_true(1m, () => session.terminal_output().contains("stroke 1"))
+    expect session.terminal_output().contains("usage")
+    expect output("paint b 1,0") == "stroke 2: 1 patch in 1 region\n"
+
+    session.type_text("paint c 2,0\n")
+    session.close_input()
+    expect session.wait_for_exit(1m) == 0
+    expect output("show 0,0 2,0") == "abc\n"
+  })
+}
+
 test "a refused command says why, and changes nothing" with scenarios {
   with_new_map(() => {
     _ = output("paint x 0,0")
@@ -61,8 +103,8 @@ test "a refused command says why, and changes nothing" with scenarios {
     expect run_command("map new") == refusal(1, "a new map needs an empty folder")
     expect run_command("mop paint x 0,0")
       == refusal(1, "there's no map in that folder (`new` starts one)")
-    for mistyped in ["paint xy 0,0", "paint é 0,0", "paint x", "fill x 0", "show 0,0", "dig"] {
-      expect run_command("map {mistyped}").exit_code == 2
+    for typo in ["paint xy 0,0", "paint é 0,0", "paint x", "fill x 0", "show 0,0", "dig"] {
+      expect run_command("map {typo}").exit_code == 2
     }
 
     expect output("show -1,0 1,0") == " x \n"
