@@ -1,3 +1,4 @@
+import io
 import system { FakeDisk }
 import ./flood { NotEnclosed }
 import ./grid { Point }
@@ -54,4 +55,37 @@ test "the furthest corners of the map are saved and printed" {
   catalog.create("map")
   expect apply("map", :room('#', '.', area)) == :landed(1, 1, 1)
   expect printed(area) == "###\n#.#\n###\n"
+}
+
+test "a power cut is safe after a run that was killed between its rename and its sync" {
+  (ends, area) = ([at(-1, 0), at(0, 0)], Area.between(at(-1, 0), at(0, 0)))
+  catalog.create("map")
+  _ = apply("map", :line('1', ends))
+  first_catalog = io.read("map/catalog")
+  _ = apply("map", :line('2', ends))
+
+  // Commit the second stroke over again, without the last sync.
+  io.copy_file("map/catalog", "map/draft")
+  io.save("map/catalog", first_catalog)
+  io.rename("map/draft", "map/catalog", durable: false)
+
+  // This stroke takes the space that the first one had.
+  Disk.power_loss_after = each(0..12)
+  _ = apply("map", :line('3', ends)) catch _ {}
+  Disk.restart(each(0..8))
+  expect printed(area) is "11\n" | "22\n" | "33\n"
+}
+
+test "a stroke that's tried again after a failed sync survives a power cut" {
+  area = Area.between(at(0, 0), at(511, 511))
+  catalog.create("map")
+  _ = apply("map", :line('#', [at(0, 0)]))
+
+  Disk.syncs_before_failure = 1  // The folder's sync works, and the region's fails.
+  expect apply("map", :block('.', area)) fails io.Error { .. }
+  Disk.syncs_before_failure = none
+  expect apply("map", :block('.', area)) == :landed(2, 256, 1)
+
+  Disk.restart(0)
+  expect printed(area).count(".") == 512 * 512
 }

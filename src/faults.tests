@@ -1,0 +1,65 @@
+// Kills, power cuts, failing disks and races, for the real main on a simulated machine.
+import tasks
+import server/scenarios { check_all_or_nothing, check_concurrent, power_loss, run_command }
+import ./main
+
+const show = "map show -6,-4 6,4"
+
+// A map whose four regions have live patches and gaps between them.
+fn with_used_map(scene: fn()) {
+  scenarios.run(main.main, autostart: false, () => {
+    for command in ["new", "room -5,-3 5,3", "fill , 0,0"] {
+      expect run_command("map {command}").exit_code == 0
+    }
+
+    scene()
+  })
+}
+
+test "whatever fails, a stroke is in all of its regions or in none" with scenarios {
+  stroke = each("fill '~' 0,0", "block blank -5,-3 0,3")  // The second erases two whole regions.
+  with_used_map(() => check_all_or_nothing("map {stroke}", reads: [show]))
+}
+
+test "whatever fails, a stroke that starts a new region lands whole" with scenarios {
+  with_used_map(() => check_all_or_nothing("map paint = -1,0 512,0", reads: [
+    "map show -1,0 512,0",
+  ]))
+}
+
+test "whatever fails, tidying changes no cell" with scenarios {
+  with_used_map(() => check_all_or_nothing("map tidy", reads: [show]))
+}
+
+test "whatever fails, a new map is made or can be made again" with scenarios {
+  scenarios.run(main.main, autostart: false, () => check_all_or_nothing("map new", reads: [show]))
+}
+
+test "two commands at once act as if one ran after the other" with scenarios {
+  set_time_limit(120s)
+  commands = ["map paint x -1,0 1,0", "map fill o 0,0", "map tidy", show]
+  (first, second) = (commands[each(0..4)], commands[each(0..4)])
+  with_used_map(() => check_concurrent(first, second, reads: [show]))
+}
+
+test "several players paint one patch at once, and no stroke is lost" with scenarios {
+  with_used_map(() => {
+    replies =
+      simulate(only: [], () => tasks.map_index(3, x => run_command("map paint {x} {x},0").stdout))
+    expect replies.sorted() == [3, 4, 5].map(n => "stroke {n}: 1 patch in 1 region\n")
+    expect run_command("map show 0,0 2,0").stdout == "012\n"
+  })
+}
+
+// Each stroke of this paints the same two cells, which are in two regions, with its own number.
+const session = "paint 1 -1,0 0,0\npaint 2 -1,0 0,0\ntidy\npaint 3 -1,0 0,0\n"
+const after_strokes = [",,\n", "11\n", "22\n", "33\n"]
+
+test "whatever fails, a session keeps each stroke that it reported, and at most one more"
+    with scenarios {
+  with_used_map(() => {
+    reported = simulate(() => run_command("map play", input: session)).stdout.count("stroke ")
+    power_loss()
+    expect after_strokes[reported..].first_items(2).has(run_command("map show -1,0 0,0").stdout)
+  })
+}
