@@ -51,6 +51,11 @@ pub fn parse_file_name(name: Str) -> (RegionId, Size)? {
   if file_name(id, generation) == name { (id, generation) } else { none }
 }
 
+// This needs no sync, since a file that a power cut brings back is only a leftover.
+pub fn remove_file(folder: Path, id: RegionId, generation: Size) {
+  io.remove(path(folder, id, generation), durable: false)
+}
+
 pub fn Region.empty(id: RegionId, generation: Size) -> Region {
   Region {
     id,

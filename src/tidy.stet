@@ -5,6 +5,9 @@ import ./catalog { Catalog }
 import ./grid { RegionId }
 import ./region { Region }
 
+// Each commit writes the whole catalog, so a long list of regions is tidied in this many batches.
+const max_commits = 64
+
 pub data Usage { id: RegionId, file_bytes: Size, wasted_bytes: Size }
 
 pub data Report {
@@ -56,36 +59,43 @@ pub fn tidy(folder: Path, min_waste: Size, limit: Size? = none) -> Report {
 
   tidied = choose(regions, min_waste, limit else regions.size)
   var committed = copy turn.catalog
-  for usage in tidied { committed = compact(folder, committed, usage.id) }
+  for batch in tidied.chunks(tidied.size / max_commits + 1) {
+    compact(folder, edit committed, batch)
+  }
+
   Report { leftovers, tidied }
 }
 
-// Returns the catalog that it committed.
-fn compact(folder: Path, take committed: Catalog, id: RegionId) -> Catalog {
-  // The old file stays until the new one has been staged and committed.
-  claim before catalog.commit(_, _) { Region.stage returned _ }
-  claim before io.remove(_, _) { catalog.commit returned _ }
+fn compact(folder: Path, edit current: Catalog, batch: [Usage]) {
+  // The old files stay until all of the new ones have been staged and committed.
+  claim before catalog.commit(_, _) { Region.stage never failed }
+  claim before remove_leftovers(_, live) {
+    last catalog.commit(_, saved) returned _ and identical(saved, live)
+  }
 
-  head = committed.regions[id]
-  source = Region.open(folder, id, head)
-  patches = Map.of(source.slots().sorted(), slot => (slot, source.patch(slot)))
+  for usage in batch {
+    head = current.regions[usage.id]
+    source = Region.open(folder, usage.id, head)
+    patches = Map.of(source.slots().sorted(), slot => (slot, source.patch(slot)))
+    current.set_head(usage.id, Region.empty(usage.id, head.generation + 1).stage(folder, patches))
+  }
 
-  var next = committed
-  next.set_head(id, Region.empty(id, head.generation + 1).stage(folder, patches))
-  catalog.commit(folder, next)
-
-  // If a power cut brings the file back, it's only a leftover.
-  io.remove(region.path(folder, id, head.generation), durable: false)
-  next
+  catalog.commit(folder, current)
+  _ = remove_leftovers(folder, current)
 }
 
-// A leftover comes from a stroke or a tidying that was cut short, or from erasing a whole region.
+// A leftover comes from tidying, from a stroke that was cut short, or from erasing a whole region.
 fn remove_leftovers(folder: Path, committed: Catalog) -> Int {
+  // A file that the catalog names is never removed.
+  claim before region.remove_file(_, id, generation) {
+    committed.regions.get(id) is not some(head) or head.generation != generation
+  }
+
   var removed = 0
   for name in io.list_names(folder) {
     (id, generation) = region.parse_file_name(name) else continue
     if committed.regions.get(id)?.generation == generation { continue }
-    io.remove(region.path(folder, id, generation), durable: false)
+    region.remove_file(folder, id, generation)
     removed += 1
   }
 

@@ -1,13 +1,13 @@
 import system { FakeDisk }
-import ./grid { Point }
+import ./grid { Area, Point }
 import ./model { Sketches, sketched_area }
 import ./store
 
 with Fs, Disk, FileInfo, FileControl = FakeDisk.new()
 
-fn printed() -> List<u8> {
+fn printed(area: Area = sketched_area) -> List<u8> {
   var output = List<u8>()
-  store.picture_of("map", sketched_area).print(piece => output.extend(piece))
+  store.picture_of("map", area).print(piece => output.extend(piece))
   output
 }
 
@@ -28,6 +28,16 @@ test "tidying changes no cell, and leaves no waste" (first: Sketches, second: Sk
     expect usages().all(usage => usage.wasted_bytes == 0)
     expect Fs.files.size == 1 + usages().size
   }
+}
+
+test "more regions than there are commits are tidied in batches" {
+  (west, east) = (Point { x: 0, y: 0 }, Point { x: 67 * 512 - 1, y: 0 })
+  catalog.create("map")
+  for tile in "ab".bytes { _ = store.apply("map", :line(tile, [west, east])) }
+
+  expect tidy("map", min_waste: 1).tidied.size == 67
+  expect usages().all(usage => usage.wasted_bytes == 0) and Fs.files.size == 1 + 67
+  expect printed(Area.between(west, east)) == "{"b".repeat(67 * 512)}\n".bytes
 }
 
 fn chosen(wastes: [Size], min_waste: Size, limit: Size) -> List<Int> {
