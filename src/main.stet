@@ -5,9 +5,24 @@ import ./catalog { FolderError }
 import ./command { Command }
 import ./flood { NotEnclosed }
 import ./grid { Area }
+import ./region
 import ./store
 import ./stroke { Stroke }
 import ./tidy
+
+// The map's files are changed in no other way, so the claims about these calls cover the program.
+claim never uses files except [
+  files.read,
+  io.lock,
+  io.make_folders,
+  io.sync,
+  region.Region.stage,
+  region.remove_file,
+  catalog.commit,
+]
+
+// Only tidying removes files, and only once the catalog that it goes by is known to be durable.
+claim before region.remove_file(_, _, _) inside tidy.tidy { catalog.begin_writing returned _ }
 
 // The exit codes.
 const refused: u8 = 1

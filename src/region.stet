@@ -134,6 +134,13 @@ pub fn Region.stage(take self, folder: Path, changes: Map<Slot, Patch>) -> Head?
   }
 
   claim if succeeds { io.File.write_at never failed }
+  claim never uses files except [
+    files.read,
+    io.open_to_write,
+    io.File.resize,
+    io.File.write_at,
+    io.File.sync,
+  ]
 
   var patches = copy @directory.patches
   patches.retain((slot, _) => not changes.has(slot))
