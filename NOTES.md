@@ -19,3 +19,22 @@
 5. **Tidying changes no cell.**
 6. **Tidying takes the most wasteful region first.**
 7. **A damaged file is reported,** and never shown to me as if it were my map.
+
+## Other rules that a user would notice
+- A stroke that changes no cell prints `no change`, writes nothing and gets no number.
+- A rectangle includes both corners, in either order. A room's wall is its outermost cells, and a
+  room replaces whatever was under it.
+- A line has the same cells whichever end it's drawn from. A fill doesn't go diagonally, so a slanted
+  line holds it.
+- `show` prints a space for each blank cell, even at the end of a row.
+- `new` refuses a folder that has files in it. No other command makes a map.
+- A session skips blank lines and lines that start with `#`. Its words need no quotes, and take none.
+- A session at a terminal goes on after a failed command. Any other stops there, without tidying.
+- The end of a session tidies the regions that waste 4,096 bytes or more. `tidy` takes any waste.
+- Tidying also removes the region files that a kill, a failure or an erased region left behind, even
+  with `--regions 0` or a full disk. It leaves other files alone.
+- A damaged region fails the commands that read it, and tidying stops when it gets there. Other
+  regions can still be shown and painted. There's no repair.
+- A command waits while another is changing the map. A session that's idle holds nobody up.
+- A stroke that exits with 3 has changed nothing, unless its message says that it may have landed, or
+  is about standard output. `info` has the number of the last stroke that did land.
