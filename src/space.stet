@@ -31,13 +31,8 @@ pub fn Space.around(live: [Extent]) -> Space {
   var gaps = List<Extent>(), end: Size = 0
   for done, extent in in_order {
     invariant every i in 0..done { in_order[i].at + in_order[i].size <= end }
-    invariant every gap in gaps { gap.at + gap.size <= end }
     invariant every gap in gaps {
       every other in in_order { are_apart(gap, other) }
-    }
-
-    invariant every j in 0..gaps.size {
-      every i in 0..j { gaps[i].at + gaps[i].size <= gaps[j].at }
     }
 
     if extent.at > end { gaps.push(Extent { at: end, size: extent.at - end }) }

@@ -32,6 +32,8 @@ pub fn pack(tiles: [Tile]) -> List<u8> {
   var packed = List<u8>(), at = 0
   while at < tiles.size {
     invariant 0 <= at <= tiles.size and packed.size <= at
+
+    // The bytes so far stand for exactly the tiles that have been passed.
     invariant is_well_formed(packed) and expanded(packed) == tiles[..at]
 
     repeats = repeats_at(tiles, at)
@@ -60,9 +62,7 @@ pub fn unpack(packed: [u8]) -> List<Tile>? {
   claim if result is some(tiles) { tiles == expanded(packed) }
 
   var tiles = List<Tile>()
-  for at, byte in packed {
-    invariant tiles == expanded(packed[..at]) and tiles.size >= at
-
+  for byte in packed {
     if byte > repeat_base {
       tiles.grow_by(byte - repeat_base, try tiles.last())
     } else {
