@@ -76,3 +76,14 @@ test "nothing is removed while a live file is missing" {
   expect tidy("map", min_waste: 1) fails io.Error { reason: :missing, .. }
   expect io.exists("map/region.0.0.1")
 }
+
+test "a damaged region is reported, and isn't copied under a new checksum" {
+  catalog.create("map")
+  for tile in "ab".bytes { _ = store.apply("map", :line(tile, [Point { x: 0, y: 0 }])) }
+  saved = io.read("map/region.0.0.0")
+  io.save("map/region.0.0.0", each(saved.replace("b ", "c "), copy saved[..5]))
+
+  before = copy Fs.files
+  expect tidy("map", min_waste: 1) fails region.Damaged { .. }
+  expect Fs.files == before
+}
