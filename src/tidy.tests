@@ -40,6 +40,67 @@ test "more regions than there are commits are tidied in batches" {
   expect printed(Area.between(west, east)) == "{"b".repeat(67 * 512)}\n".bytes
 }
 
+fn add_waste(column: Int, size: Size) {
+  file = io.open_to_write("map/region.{column}.0.0")
+  file.add(List.filled(size, u8(0)))
+  file.sync()
+}
+
+// Paints a row of regions that waste this many bytes.
+fn paint_regions(wastes: [Size]) {
+  catalog.create("map")
+  _ = store.apply("map", :line('#', List.filled_by(wastes.size, x => Point { x: x * 512, y: 0 })))
+  for x, waste in wastes { add_waste(x, waste) }
+}
+
+// The columns of the regions whose copies have been committed, from west to east.
+fn tidied_columns() -> List<Int> {
+  turn = catalog.begin_reading("map")
+  regions = turn.catalog.regions
+  regions.filter_map((id, head) => if head.generation > 0 { id.x } else { none }).sorted()
+}
+
+test "wherever tidying is cut short, it has done the most wasteful regions" {
+  paint_regions([20, 40, 10, 30])
+  changes = each(0..=150)
+  Disk.power_loss_after = changes
+  _ = tidy("map", min_waste: 1) catch _ {}
+  Disk.restart(changes)
+
+  done = tidied_columns()
+  expect done == [1, 3, 0, 2][..done.size].sorted()
+  if changes == 150 { expect done.size == 4 }  // So the cuts have covered the whole run.
+}
+
+test "tidying that fills the disk has given back the most wasteful region first" {
+  catalog.create("map")
+  for x, side in [32, 512, 32] {
+    corner = Point { x: x * 512, y: 0 }
+    area = Area.between(corner, Point { x: corner.x + side - 1, y: side - 1 })
+    _ = store.apply("map", :block('.', area))
+  }
+
+  for x, waste in [10, 20, 30] { add_waste(x, waste) }
+  Fs.free_bytes = 1000  // There's room to copy either small region, but not the large one.
+  expect tidy("map", min_waste: 1) fails io.Error { reason: :full, .. }
+  expect tidied_columns() == [2] and not io.exists("map/region.2.0.0")
+}
+
+test "regions are copied in order of waste within a batch, and so are the batches" {
+  wastes = List.filled_by(67, x => Size(1 + x * 29 % 67))
+  worst_first = List.filled_by(67, x => x).sorted_by(x => -wastes[x])
+  paint_regions(wastes)
+
+  // Stop it at one region. These go in batches of two.
+  stop = each(0, 1, 2, 5, 66)
+  Fs.denied = ["map/region.{worst_first[stop]}.0.1"]
+  expect tidy("map", min_waste: 1) fails io.Error { reason: :denied, .. }
+
+  copied = List.filled_by(67, x => x).filter(x => Fs.files.has("map/region.{x}.0.1"))
+  expect copied == worst_first[..stop].sorted()
+  expect tidied_columns() == worst_first[..stop - stop % 2].sorted()
+}
+
 fn chosen(wastes: [Size], min_waste: Size, limit: Size) -> List<Int> {
   regions = List.filled_by(wastes.size, x => {
     Usage { id: RegionId { x, y: 0 }, file_bytes: 100, wasted_bytes: wastes[x] }
