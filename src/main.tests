@@ -70,6 +70,21 @@ test "a session runs each line, and then tidies the regions that are worth it" w
   })
 }
 
+test "a session's end tidies from 4,096 wasted bytes, and tidy from one" with scenarios {
+  with_new_map(() => {
+    _ = output("paint x 0,0 1024,0")
+    for x, waste in [4095, 4096, 1] {
+      name = "map/region.{x}.0.0"
+      saved = read_file_bytes(name) else panic("it was just painted")
+      write_file(name, saved + List.filled(waste, u8(0)))
+    }
+
+    expect output("play") == "tidied region 1,0, which wasted 4096 bytes\n"
+    expect output("tidy").lines()
+      == ["tidied region 0,0, which wasted 4095 bytes", "tidied region 2,0, which wasted 1 bytes"]
+  })
+}
+
 test "a script stops at its first failure, and keeps the strokes before it" with scenarios {
   (line, exit_code) = each(("fill o 9,9", 1), ("play", 1), ("new", 1), ("dig 1,0", 2))
   with_new_map(() => {
