@@ -6,8 +6,9 @@ import bytes { Bytes }
 import crc
 import file_trees
 import io
-import ./grid { RegionId }
-import ./region { Damaged, Head }
+import ./grid { RegionId, Slot }
+import ./patch { Patch }
+import ./region { Damaged, Head, Region }
 
 const signature = "campaign map\n"
 
@@ -18,7 +19,7 @@ pub data Catalog {
 
 Catalog is Bytes { is_saved = true }
 
-pub fn Catalog.set_head(edit self, id: RegionId, staged: Head?) {
+fn Catalog.set_head(edit self, id: RegionId, staged: Head?) {
   if staged is some(head) { @regions[id] = head } else { _ = @regions.swap_remove(id) }
 }
 
@@ -58,14 +59,82 @@ pub type Turn { pub readonly catalog: Catalog, lock: io.Lock }
 // A reader keeps writers out, since two strokes could otherwise reuse the space that it's reading.
 pub fn begin_reading(folder: Path) -> Turn { take_turn(folder, is_shared: true) }
 
+// The sole right to change a map. Staging and committing are its methods, and it owns the lock, so
+// code that lets the lock go before its commit doesn't compile.
+pub type WritingTurn {
+  pub readonly folder: Path,
+  pub readonly catalog: Catalog,  // As it was last committed.
+  pub readonly draft: Catalog,    // What the next commit will save.
+  lock: io.Lock,
+}
+
 // The last run may have been killed between its rename and its sync. A power cut could then bring
 // the older catalog back, so the space that it points to isn't vacant until the folder is synced.
-pub fn begin_writing(folder: Path) -> Turn {
+pub fn begin_writing(folder: Path) -> WritingTurn {
   claim if succeeds { io.sync returned _ }
+  claim before io.sync(synced) { synced == folder and take_turn returned _ }
 
-  turn = take_turn(folder, is_shared: false)
+  // It has the map to itself, and starts from the catalog that it read under that lock.
+  claim if succeeds {
+    any take_turn(locked, is_shared) returned turn {
+      locked == folder
+        and not is_shared
+        and identical(result.lock, turn.lock)
+        and identical(result.catalog, turn.catalog)
+    }
+  }
+
+  claim if succeeds {
+    result.folder == folder and identical(result.draft, result.catalog)
+  }
+
+  Turn { catalog, lock } = take_turn(folder, is_shared: false)
   io.sync(folder)
-  turn
+  WritingTurn { folder, draft: copy catalog, catalog, lock }
+}
+
+// The region was opened with the head that the catalog has for it, or is empty if there's none.
+pub spec fn WritingTurn.has_committed(self, region: Region) -> Bool {
+  region.folder == @folder and region.head == @catalog.regions.get(region.id)
+}
+
+// The catalog names this generation of the region's file.
+pub spec fn Catalog.names(self, id: RegionId, generation: Size) -> Bool {
+  @regions.get(id) is some(head) and head.generation == generation
+}
+
+// Writes the changes into the region's file, and puts its new head in the draft.
+pub fn WritingTurn.stage(edit self, take region: Region, changes: Map<Slot, Patch>) {
+  // A region only protects what its own head leads to. So a file that the catalog names may only be
+  // written through the head that the catalog has for it.
+  proved require region.folder == @folder
+  proved require @has_committed(region) or not @catalog.names(region.id, region.generation)
+
+  claim @folder == old @folder and identical(@catalog, old @catalog)
+  claim if succeeds { Region.stage never failed }
+  claim if succeeds {
+    any Region.stage(_, _) returned head { @draft.regions.get((old region).id) == head }
+  }
+
+  claim every other: RegionId {
+    other == (old region).id or @draft.regions.get(other) == (old @draft).regions.get(other)
+  }
+
+  id = region.id
+  @draft.set_head(id, region.stage(changes))
+}
+
+pub fn WritingTurn.count_stroke(edit self) { @draft.strokes += 1 }
+
+// Makes all that has been staged live, at once.
+pub fn WritingTurn.commit(edit self) {
+  claim commit.calls.size <= 1
+  claim before commit(folder, saved) { folder == old @folder and identical(saved, old @draft) }
+  claim if succeeds { commit returned _ and identical(@catalog, old @draft) }
+  claim @folder == old @folder and identical(@draft, old @draft)
+
+  commit(@folder, @draft)
+  @catalog = copy @draft
 }
 
 pub fn fail_if_missing(folder: Path) {
@@ -73,6 +142,19 @@ pub fn fail_if_missing(folder: Path) {
 }
 
 fn take_turn(folder: Path, is_shared: Bool) -> Turn {
+  // The catalog is read under the lock that's returned with it.
+  claim before io.read(_, _) { io.lock(shared: is_shared) returned _ }
+  claim io.lock.calls.size <= 1
+  claim if succeeds {
+    any io.lock(_, _, _) returned lock { identical(result.lock, lock) }
+  }
+
+  claim if succeeds {
+    any io.read(from, _) returned saved {
+      from == path(folder) and identical(decode(saved), some(result.catalog))
+    }
+  }
+
   fail_if_missing(folder)
   lock = io.lock("{folder}/", shared: is_shared)
   catalog = decode(io.read(path(folder))) else fail Damaged { file: path(folder).display() }
@@ -80,7 +162,7 @@ fn take_turn(folder: Path, is_shared: Bool) -> Turn {
 }
 
 // The catalog is durable when this returns.
-pub fn commit(folder: Path, catalog: Catalog) {
+fn commit(folder: Path, catalog: Catalog) {
   claim if succeeds { io.save(durable: true) returned _ }
 
   io.save(path(folder), encode(catalog)) catch e {

@@ -30,3 +30,25 @@ test "a commit whose last sync fails doesn't say that nothing happened" {
   expect commit("map", Catalog { strokes: 1 }) fails Unconfirmed { .. }
   expect begin_reading("map").catalog.strokes == 1
 }
+
+fn is_kept_out(is_reader: Bool) -> Bool {
+  _lock = io.lock("map/", 0s, shared: is_reader) catch io.Error { reason: :busy, .. } {
+    return true
+  }
+
+  false
+}
+
+test "a writer keeps everyone out until its turn ends, and a reader keeps out only writers" {
+  create("map")
+  var writing = begin_writing("map")
+  expect is_kept_out(is_reader: true) and is_kept_out(is_reader: false)
+  writing.commit()
+  expect is_kept_out(is_reader: true) and is_kept_out(is_reader: false)
+  _ = take writing
+
+  reading = begin_reading("map")
+  expect not is_kept_out(is_reader: true) and is_kept_out(is_reader: false)
+  _ = take reading
+  expect not is_kept_out(is_reader: false)
+}

@@ -21,6 +21,14 @@ claim never uses files except [
   catalog.commit,
 ]
 
+// A map that exists is only written by whoever has its lock.
+claim never uses region.Region.stage except [catalog.WritingTurn.stage]
+claim never uses catalog.commit except [catalog.WritingTurn.commit, catalog.create]
+
+// After a failed commit, a turn can't tell which catalog is live, so it changes nothing more.
+claim before region.Region.stage(_, _) inside store.apply, tidy.tidy { catalog.commit never failed }
+claim before region.remove_file(_, _, _) inside tidy.tidy { catalog.commit never failed }
+
 // Only tidying removes files, and only once the catalog that it goes by is known to be durable.
 claim before region.remove_file(_, _, _) inside tidy.tidy { catalog.begin_writing returned _ }
 

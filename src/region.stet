@@ -28,14 +28,21 @@ pub Damaged is Shown {
   fn text(self) -> LogLine { "{@file} is damaged" }
 }
 
-// A region as it was committed. One that has never been written has no file and no live extents.
+// One file of a region, as a head describes it. A file that's yet to be written has no head, and
+// nothing in it is live.
 pub type Region {
-  id: RegionId,
-  generation: Size,
+  pub readonly folder: Path,
+  pub readonly id: RegionId,
+  pub readonly generation: Size,
+  pub readonly head: Head?,
   file: io.File?,
   directory: Directory,
-  directory_extent: Extent?,
 }
+  claim if @head is some(head) {
+    head.generation == @generation
+  } else {
+    @directory.patches.is_empty()
+  }
 
 pub fn path(folder: Path, id: RegionId, generation: Size) -> Path {
   "{folder}/{file_name(id, generation)}"
@@ -56,27 +63,23 @@ pub fn remove_file(folder: Path, id: RegionId, generation: Size) {
   io.remove(path(folder, id, generation), durable: false)
 }
 
-pub fn Region.empty(id: RegionId, generation: Size) -> Region {
-  Region {
-    id,
-    generation,
-    file: none,
-    directory: Directory { patches: Map() },
-    directory_extent: none,
-  }
+pub fn Region.empty(folder: Path, id: RegionId, generation: Size) -> Region {
+  Region { folder, id, generation, head: none, file: none, directory: Directory { patches: Map() } }
 }
 
 pub fn Region.open(folder: Path, id: RegionId, head: Head) -> Region {
+  claim if succeeds {
+    identical(result.folder, folder) and result.id == id and result.head == head
+  }
+
   file = io.open(path(folder, id, head.generation))
   encoded = read_blob(file, head.directory)
   directory = bytes.try_decode<Directory>(encoded) else fail Damaged { file: file.name }
-  Region {
-    id,
-    generation: head.generation,
-    file,
-    directory,
-    directory_extent: head.directory.extent,
-  }
+  Region { folder, id, generation: head.generation, head, file, directory }
+}
+
+pub spec fn Region.is_named(self, name: Str) -> Bool {
+  name == path(@folder, @id, @generation).display()
 }
 
 pub fn Region.slots(self) -> List<Slot> { @directory.patches.keys() }
@@ -99,19 +102,19 @@ fn Region.vacant_space(self) -> Space {
   claim @is_protected_by(result)
 
   var live = @directory.patches.values().map(blob => blob.extent)
-  if @directory_extent is some(extent) { live.push(extent) }
+  if @head is some(head) { live.push(head.directory.extent) }
   Space.around(live)
 }
 
 spec fn Region.is_protected_by(self, space: Space) -> Bool {
   (every _, blob in @directory.patches { space.protects(blob.extent) })
-    and (@directory_extent is not some(extent) or space.protects(extent))
+    and (@head is not some(head) or space.protects(head.directory.extent))
 }
 
 // No live patch or directory has a byte in `from..to`.
 spec fn Region.is_vacant(self, from: Int, to: Int) -> Bool {
   (every _, blob in @directory.patches { misses(blob.extent, from, to) })
-    and (@directory_extent is not some(extent) or misses(extent, from, to))
+    and (@head is not some(head) or misses(head.directory.extent, from, to))
 }
 
 spec fn misses(extent: Extent, from: Int, to: Int) -> Bool {
@@ -121,7 +124,11 @@ spec fn misses(extent: Extent, from: Int, to: Int) -> Bool {
 // Writes the changed patches and a new directory into vacant space, and returns the head that would
 // commit them. Until that's in the catalog, the region reads as it did. Returns none, and writes
 // nothing, if the region would be all blank.
-pub fn Region.stage(take self, folder: Path, changes: Map<Slot, Patch>) -> Head? {
+pub fn Region.stage(take self, changes: Map<Slot, Patch>) -> Head? {
+  // It changes no file but its own.
+  claim before io.File.write_at(file, _, _) { (old self).is_named(file.name) }
+  claim before io.File.resize(file, _) { (old self).is_named(file.name) }
+
   // No write touches a live patch or the live directory, and nor does cutting the file short.
   claim before io.File.write_at(_, at, contents) { (old self).is_vacant(at, at + contents.size) }
   claim before io.File.resize(_, size) {
@@ -147,7 +154,7 @@ pub fn Region.stage(take self, folder: Path, changes: Map<Slot, Patch>) -> Head?
   if patches.is_empty() and changes.all((_, patch) => patch.is_blank()) { return none }
 
   var space = @vacant_space()
-  file = io.open_to_write(path(folder, @id, @generation), create: @file is none)
+  file = io.open_to_write(path(@folder, @id, @generation), create: @file is none)
 
   // If an earlier run's sync failed, the blocks that it added may lose whatever is written to them
   // until they've been cut off.

@@ -19,11 +19,15 @@ fn striped(columns: u32) -> Patch {
 }
 
 fn region_at(head: Head?) -> Region {
-  if head is some(committed) { Region.open("map", id, committed) } else { Region.empty(id, 0) }
+  if head is some(committed) {
+    Region.open("map", id, committed)
+  } else {
+    Region.empty("map", id, 0)
+  }
 }
 
 fn stage_one(head: Head?, slot: Slot, columns: u32) -> Head? {
-  region_at(head).stage("map", Map.of_pairs([(slot, striped(columns))]))
+  region_at(head).stage(Map.of_pairs([(slot, striped(columns))]))
 }
 
 fn expect_stripes(head: Head?, stripes: [u32]) {

@@ -3,7 +3,7 @@
 // A stroke is staged in each region that it changes, and then committed by one new catalog. Staging
 // alters nothing that the old catalog leads to, so there's nothing to recover after a crash.
 import lru { Lru }
-import ./catalog { Catalog }
+import ./catalog { Catalog, WritingTurn }
 import ./coat { Coat }
 import ./grid { Area, RegionId, Slot }
 import ./patch { Patch }
@@ -20,29 +20,33 @@ pub fn apply(folder: Path, stroke: Stroke) -> Outcome {
   // A stroke has one commit, after all of its staging, and none if any of that failed.
   claim catalog.commit.calls.size <= 1
   claim before catalog.commit(_, _) { Region.stage never failed }
-  claim before Region.stage(_, _, _) {
+  claim before Region.stage(_, _) {
     catalog.begin_writing returned _ and catalog.commit never called
   }
 
   // It's said to have landed exactly when that commit succeeded.
   claim if succeeds { (result is not :unchanged) == (catalog.commit returned _) }
 
-  turn = catalog.begin_writing(folder)
-  coats = lay_out(folder, turn.catalog, stroke)
-  var next = copy turn.catalog, patch_count = 0, region_count = 0
+  // It has one turn, and builds on each region as that turn found it committed.
+  claim catalog.begin_writing.calls.size <= 1
+  claim before WritingTurn.stage(turn, region, _) { turn.has_committed(region) }
+
+  var turn = catalog.begin_writing(folder)
+  coats = lay_out(turn.folder, turn.catalog, stroke)
+  var patch_count = 0, region_count = 0
   for id in Set.of(coats.flat_map(coat => coat.masks.keys())) {
-    region = open_region(folder, turn.catalog, id)
+    region = open_region(turn.folder, turn.catalog, id)
     changes = changed_patches(region, id, coats)
     if changes.is_empty() { continue }
-    next.set_head(id, region.stage(folder, changes))
+    turn.stage(region, changes)
     patch_count += changes.size
     region_count += 1
   }
 
   if region_count == 0 { return :unchanged }
-  next.strokes += 1
-  catalog.commit(folder, next)
-  :landed(next.strokes, patch_count, region_count)
+  turn.count_stroke()
+  turn.commit()
+  :landed(turn.catalog.strokes, patch_count, region_count)
 }
 
 fn lay_out(folder: Path, committed: Catalog, stroke: Stroke) -> List<Coat> {
@@ -84,6 +88,12 @@ pub fn picture_of(folder: Path, area: Area) -> Picture {
 }
 
 fn open_region(folder: Path, committed: Catalog, id: RegionId) -> Region {
-  head = committed.regions.get(id) else return Region.empty(id, generation: 0)
+  claim if succeeds {
+    identical(result.folder, folder)
+      and result.id == id
+      and result.head == committed.regions.get(id)
+  }
+
+  head = committed.regions.get(id) else return Region.empty(folder, id, generation: 0)
   Region.open(folder, id, head)
 }

@@ -1,7 +1,7 @@
 // Gives wasted space back. A region is tidied by copying its live patches to a new file, committing
 // that as a stroke would be, and then removing the old file.
 import io
-import ./catalog { Catalog }
+import ./catalog { Catalog, WritingTurn }
 import ./grid { RegionId }
 import ./region { Region }
 
@@ -49,53 +49,55 @@ pub fn choose(regions: [Usage], min_waste: Size, limit: Size) -> List<Usage> {
 
 // Tidies the regions that waste `min_waste` bytes or more, or the worst `limit` of them.
 pub fn tidy(folder: Path, min_waste: Size, limit: Size? = none) -> Report {
-  turn = catalog.begin_writing(folder)
+  // It never writes into a file that the committed catalog names.
+  claim before WritingTurn.stage(turn, copied, _) {
+    not turn.catalog.names(copied.id, copied.generation)
+  }
+
+  var turn = catalog.begin_writing(folder)
 
   // The survey fails if a live file is missing. A leftover may then be the best copy that there is.
   regions = survey(folder, turn.catalog)
 
   // This needs no free space, so it has to come before the copying, which does.
-  leftovers = remove_leftovers(folder, turn.catalog)
+  leftovers = remove_leftovers(turn)
 
   tidied = choose(regions, min_waste, limit else regions.size)
-  var committed = copy turn.catalog
-  for batch in tidied.chunks(tidied.size / max_commits + 1) {
-    compact(folder, edit committed, batch)
-  }
+  for batch in tidied.chunks(tidied.size / max_commits + 1) { compact(edit turn, batch) }
 
   Report { leftovers, tidied }
 }
 
-fn compact(folder: Path, edit current: Catalog, batch: [Usage]) {
+fn compact(edit turn: WritingTurn, batch: [Usage]) {
   // The old files stay until all of the new ones have been staged and committed.
   claim before catalog.commit(_, _) { Region.stage never failed }
-  claim before remove_leftovers(_, live) {
-    last catalog.commit(_, saved) returned _ and identical(saved, live)
+  claim before remove_leftovers(remover) {
+    last catalog.commit(_, saved) returned _ and identical(saved, remover.catalog)
   }
 
   for usage in batch {
-    head = current.regions[usage.id]
-    source = Region.open(folder, usage.id, head)
+    head = turn.catalog.regions[usage.id]
+    source = Region.open(turn.folder, usage.id, head)
     patches = Map.of(source.slots().sorted(), slot => (slot, source.patch(slot)))
-    current.set_head(usage.id, Region.empty(usage.id, head.generation + 1).stage(folder, patches))
+    turn.stage(Region.empty(turn.folder, usage.id, head.generation + 1), patches)
   }
 
-  catalog.commit(folder, current)
-  _ = remove_leftovers(folder, current)
+  turn.commit()
+  _ = remove_leftovers(turn)
 }
 
 // A leftover comes from tidying, from a stroke that was cut short, or from erasing a whole region.
-fn remove_leftovers(folder: Path, committed: Catalog) -> Int {
+fn remove_leftovers(turn: WritingTurn) -> Int {
   // A file that the catalog names is never removed.
-  claim before region.remove_file(_, id, generation) {
-    committed.regions.get(id) is not some(head) or head.generation != generation
+  claim before region.remove_file(folder, id, generation) {
+    folder == turn.folder and not turn.catalog.names(id, generation)
   }
 
   var removed = 0
-  for name in io.list_names(folder) {
+  for name in io.list_names(turn.folder) {
     (id, generation) = region.parse_file_name(name) else continue
-    if committed.regions.get(id)?.generation == generation { continue }
-    region.remove_file(folder, id, generation)
+    if turn.catalog.regions.get(id)?.generation == generation { continue }
+    region.remove_file(turn.folder, id, generation)
     removed += 1
   }
 
