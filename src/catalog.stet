@@ -45,7 +45,7 @@ pub Unconfirmed is Shown {
 // catalog, and tidying would then take them for leftovers.
 pub fn create(folder: Path) {
   io.make_folders(folder)
-  _lock = io.lock("{folder}/")
+  _lock = io.lock(lock_path(folder))
   if not io.list_names(folder).all(name => file_trees.is_unfinished(name)) {
     fail FolderError.not_empty
   }
@@ -145,6 +145,7 @@ fn take_turn(folder: Path, is_shared: Bool) -> Turn {
   // The catalog is read under the lock that's returned with it.
   claim before io.read(_, _) { io.lock(shared: is_shared) returned _ }
   claim io.lock.calls.size <= 1
+  claim before io.lock(locked, _, _) { locked == lock_path(folder) }
   claim if succeeds {
     any io.lock(_, _, _) returned lock { identical(result.lock, lock) }
   }
@@ -156,7 +157,7 @@ fn take_turn(folder: Path, is_shared: Bool) -> Turn {
   }
 
   fail_if_missing(folder)
-  lock = io.lock("{folder}/", shared: is_shared)
+  lock = io.lock(lock_path(folder), shared: is_shared)
   catalog = decode(io.read(path(folder))) else fail Damaged { file: path(folder).display() }
   Turn { catalog, lock }
 }
@@ -164,6 +165,7 @@ fn take_turn(folder: Path, is_shared: Bool) -> Turn {
 // The catalog is durable when this returns.
 fn commit(folder: Path, catalog: Catalog) {
   claim if succeeds { io.save(durable: true) returned _ }
+  claim before io.save(to, saved, _) { to == path(folder) and saved == encode(catalog) }
 
   io.save(path(folder), encode(catalog)) catch e {
     if e.reason is :other { fail Unconfirmed { cause: e } }
@@ -172,6 +174,9 @@ fn commit(folder: Path, catalog: Catalog) {
 }
 
 fn path(folder: Path) -> Path { "{folder}/catalog" }
+
+// The slash makes it a lock on the folder itself.
+fn lock_path(folder: Path) -> Path { "{folder}/" }
 
 fn encode(catalog: Catalog) -> List<u8> {
   body = bytes.encode(catalog)
@@ -183,3 +188,6 @@ fn decode(saved: [u8]) -> Catalog? {
   checksum = try rest.le32(0)
   if crc.crc32c(0, rest[4..]) == checksum { bytes.try_decode<Catalog>(rest[4..]) } else { none }
 }
+
+// A catalog reads back from its bytes as it was.
+pub proof fn a_catalog_reads_back(catalog: Catalog) { claim decode(encode(catalog)) == catalog }

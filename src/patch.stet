@@ -39,9 +39,23 @@ pub fn Patch.cells_holding(self, tile: Tile) -> Mask {
   mask
 }
 
-pub fn Patch.pack(self) -> List<u8> { tiles.pack(@cells) }
+pub spec fn Patch.has_no_paint(self) -> Bool {
+  every tile in @cells { tile == ' ' }
+}
+
+pub spec fn Patch.is_packed_as(self, packed: [u8]) -> Bool {
+  tiles.is_well_formed(packed) and tiles.expanded(packed) == @cells
+}
+
+pub fn Patch.pack(self) -> List<u8> {
+  claim @is_packed_as(result)
+
+  tiles.pack(@cells)
+}
 
 pub fn Patch.unpack(packed: [u8]) -> Patch? {
+  claim every patch: Patch { patch.is_packed_as(packed) == (result == patch) }
+
   cells = try tiles.unpack(packed)
   if cells.size == cell_count { Patch { cells } } else { none }
 }

@@ -1,5 +1,7 @@
 // A region file. It holds packed patches and a directory of them, in any order and with gaps
 // between. It has no header to overwrite: only the catalog says where the live directory is.
+part region_contents
+
 import bytes { Bytes }
 import crc
 import io
@@ -72,6 +74,13 @@ pub fn Region.open(folder: Path, id: RegionId, head: Head) -> Region {
     identical(result.folder, folder) and result.id == id and result.head == head
   }
 
+  // It has the directory that the head leads to, in the file of that generation.
+  claim never uses files except [files.read]
+  claim if succeeds { result.is_named(result.source()) }
+  claim every file: List<u8> {
+    if succeeds and io.holds(result.source(), file) { result.was_read_from(file) }
+  }
+
   file = io.open(path(folder, id, head.generation))
   encoded = read_blob(file, head.directory)
   directory = bytes.try_decode<Directory>(encoded) else fail Damaged { file: file.name }
@@ -82,9 +91,24 @@ pub spec fn Region.is_named(self, name: Str) -> Bool {
   name == path(@folder, @id, @generation).display()
 }
 
+// The name of the file that it reads.
+pub spec fn Region.source(self) -> Str {
+  if @file is some(file) { file.name } else { "" }
+}
+
 pub fn Region.slots(self) -> List<Slot> { @directory.patches.keys() }
 
 pub fn Region.patch(self, slot: Slot) -> Patch {
+  // It gives the patch that the file stores in that slot.
+  claim never uses files except [files.read]
+  claim every file: List<u8> {
+    every stored: Patch {
+      if succeeds and io.holds(@source(), file) and @was_read_from(file) {
+        if stores(file, @head, slot, stored) { result == stored }
+      }
+    }
+  }
+
   blob = @directory.patches.get(slot) else return Patch.blank()
   file = @file else panic("a region that has patches was opened from a file")
   Patch.unpack(read_blob(file, blob)) else fail Damaged { file: file.name }
@@ -92,6 +116,11 @@ pub fn Region.patch(self, slot: Slot) -> Patch {
 
 fn read_blob(file: io.File, blob: Blob) -> List<u8> {
   claim if succeeds { crc.crc32c(0, result) == blob.checksum }
+  claim every saved: List<u8> {
+    if succeeds and io.holds(file.name, saved) {
+      blob.is_intact_in(saved) and result == blob.bytes_in(saved)
+    }
+  }
 
   contents = file.read_exact(blob.extent.at, blob.extent.size) else fail Damaged { file: file.name }
   if crc.crc32c(0, contents) != blob.checksum { fail Damaged { file: file.name } }

@@ -1,0 +1,36 @@
+// What a region file's bytes mean, for claims. Here `file` is all of a file's bytes.
+part of region
+
+// Going by this head, the file has this patch in this slot. With no head, every slot is blank.
+pub spec fn stores(file: [u8], head: Head?, slot: Slot, patch: Patch) -> Bool {
+  live = head else return patch.has_no_paint()
+  any directory: Directory {
+    live.leads_to(file, directory) and directory.stores(file, slot, patch)
+  }
+}
+
+spec fn Head.leads_to(self, file: [u8], directory: Directory) -> Bool {
+  @directory.is_intact_in(file) and bytes.spells(@directory.bytes_in(file), directory)
+}
+
+spec fn Directory.stores(self, file: [u8], slot: Slot, patch: Patch) -> Bool {
+  blob = @patches.get(slot) else return patch.has_no_paint()
+  blob.is_intact_in(file) and patch.is_packed_as(blob.bytes_in(file))
+}
+
+spec fn Blob.is_intact_in(self, file: [u8]) -> Bool {
+  @bytes_in(file).size == @extent.size and crc.crc32c_of(0, @bytes_in(file)) == @checksum
+}
+
+spec fn Blob.bytes_in(self, file: [u8]) -> [u8] {
+  end = @extent.at + @extent.size
+  if end <= file.size { file[@extent.at..end] } else { [] }
+}
+
+// The region's directory is the one that its head leads to in the file, if that leads to any.
+pub spec fn Region.was_read_from(self, file: [u8]) -> Bool {
+  head = @head else return true
+  every directory: Directory {
+    if head.leads_to(file, directory) { @directory.patches == directory.patches }
+  }
+}
