@@ -111,6 +111,12 @@ pub fn WritingTurn.stage(edit self, take region: Region, changes: Map<Slot, Patc
   proved require @has_committed(region) or not @catalog.names(region.id, region.generation)
 
   claim @folder == old @folder and identical(@catalog, old @catalog)
+  claim Region.stage.calls.size <= 1
+  claim before Region.stage(staged, patches) {
+    identical(staged, old region) and identical(patches, changes)
+  }
+
+  // The draft gets the head that was staged, and keeps every other region's.
   claim if succeeds { Region.stage never failed }
   claim if succeeds {
     any Region.stage(_, _) returned head { @draft.regions.get((old region).id) == head }

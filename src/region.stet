@@ -146,6 +146,15 @@ spec fn Region.is_vacant(self, from: Int, to: Int) -> Bool {
     and (@head is not some(head) or misses(head.directory.extent, from, to))
 }
 
+// None of what has been written is vacant.
+spec fn protects_all_writes(space: Space) -> Bool {
+  every io.File.write_at(_, at, contents) returned _ {
+    0 <= at <= space.end
+      and contents.size <= space.end
+      and space.protects(Extent { at, size: contents.size })
+  }
+}
+
 spec fn misses(extent: Extent, from: Int, to: Int) -> Bool {
   extent.at + extent.size <= from or to <= extent.at
 }
@@ -162,6 +171,34 @@ pub fn Region.stage(take self, changes: Map<Slot, Patch>) -> Head? {
   claim before io.File.write_at(_, at, contents) { (old self).is_vacant(at, at + contents.size) }
   claim before io.File.resize(_, size) {
     every to: Int { (old self).is_vacant(size, to) }
+  }
+
+  // Nothing that it writes is then written over or cut off.
+  claim before io.File.resize(_, _) { io.File.write_at never called }
+  claim before io.File.write_at(_, at, contents) {
+    every io.File.write_at(_, other_at, other) returned _ {
+      other_at + other.size <= at or at + contents.size <= other_at
+    }
+  }
+
+  // Afterward, the new head leads to each changed patch, and to what the old head does elsewhere.
+  claim if succeeds and result is some(head) { head.generation == old @generation }
+  claim every file: List<u8> {
+    if succeeds and has_all_writes(file) {
+      every slot, patch in changes { stores(file, result, slot, patch) }
+    }
+  }
+
+  claim every file: List<u8>, slot: Slot, patch: Patch {
+    if succeeds and has_all_writes(file) and (old self).was_read_from(file) {
+      if not changes.has(slot) and stores(file, old @head, slot, patch) {
+        stores(file, result, slot, patch)
+      }
+    }
+  }
+
+  claim every file: List<u8> {
+    if succeeds and has_all_writes(file) and result is some(head) { head.counts_live_bytes(file) }
   }
 
   // There's no head to commit until all that was written has been synced.
@@ -190,7 +227,24 @@ pub fn Region.stage(take self, changes: Map<Slot, Patch>) -> Head? {
   if file.size() > space.end { file.resize(space.end) }
 
   for slot, patch in changes {
-    invariant @is_protected_by(space)
+    invariant @is_protected_by(space) and protects_all_writes(space)
+
+    // An unchanged slot keeps its entry, and a changed one has none until its patch is written.
+    invariant every other: Slot {
+      if not changes.has(other) {
+        patches.get(other) == @directory.patches.get(other)
+      } else {
+        not (_rest.has(other) and patches.has(other))
+      }
+    }
+
+    invariant every saved: List<u8> {
+      if has_all_writes(saved) {
+        every other, changed in changes {
+          _rest.has(other) or has_patch(saved, patches, other, changed)
+        }
+      }
+    }
 
     if not patch.is_blank() { patches[slot] = write_blob(file, edit space, patch.pack()) }
   }
