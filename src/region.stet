@@ -60,6 +60,18 @@ pub fn parse_file_name(name: Str) -> (RegionId, Size)? {
   if file_name(id, generation) == name { (id, generation) } else { none }
 }
 
+// No two regions or generations share a file.
+pub proof fn each_file_has_its_own_name(
+  a: RegionId,
+  b: RegionId,
+  a_generation: Size,
+  b_generation: Size,
+) {
+  claim if file_name(a, a_generation) == file_name(b, b_generation) {
+    a == b and a_generation == b_generation
+  }
+}
+
 // This needs no sync, since a file that a power cut brings back is only a leftover.
 pub fn remove_file(folder: Path, id: RegionId, generation: Size) {
   io.remove(path(folder, id, generation), durable: false)
@@ -76,9 +88,9 @@ pub fn Region.open(folder: Path, id: RegionId, head: Head) -> Region {
 
   // It has the directory that the head leads to, in the file of that generation.
   claim never uses files except [files.read]
-  claim if succeeds { result.is_named(result.source()) }
+  claim if succeeds { result.is_named(result.source_name()) }
   claim every file: List<u8> {
-    if succeeds and io.holds(result.source(), file) { result.was_read_from(file) }
+    if succeeds and io.holds(result.source_name(), file) { result.was_read_from(file) }
   }
 
   file = io.open(path(folder, id, head.generation))
@@ -92,7 +104,7 @@ pub spec fn Region.is_named(self, name: Str) -> Bool {
 }
 
 // The name of the file that it reads.
-pub spec fn Region.source(self) -> Str {
+pub spec fn Region.source_name(self) -> Str {
   if @file is some(file) { file.name } else { "" }
 }
 
@@ -103,7 +115,7 @@ pub fn Region.patch(self, slot: Slot) -> Patch {
   claim never uses files except [files.read]
   claim every file: List<u8> {
     every stored: Patch {
-      if succeeds and io.holds(@source(), file) and @was_read_from(file) {
+      if succeeds and io.holds(@source_name(), file) and @was_read_from(file) {
         if stores(file, @head, slot, stored) { result == stored }
       }
     }
@@ -112,6 +124,35 @@ pub fn Region.patch(self, slot: Slot) -> Patch {
   blob = @directory.patches.get(slot) else return Patch.blank()
   file = @file else panic("a region that has patches was opened from a file")
   Patch.unpack(read_blob(file, blob)) else fail Damaged { file: file.name }
+}
+
+// The patches that aren't blank, in the order of their slots.
+pub fn Region.patches(self) -> Map<Slot, Patch> {
+  claim never uses files except [files.read]
+  claim every file: List<u8>, slot: Slot, stored: Patch {
+    if succeeds and io.holds(@source_name(), file) and @was_read_from(file) {
+      if stores(file, @head, slot, stored) {
+        if result.get(slot) is some(patch) { patch == stored } else { stored.has_no_paint() }
+      }
+    }
+  }
+
+  slots = @slots().sorted()
+  var patches = Map<Slot, Patch>()
+  for done, next in slots {
+    invariant every i in 0..done { patches.has(slots[i]) }
+    invariant every file: List<u8>, slot: Slot, stored: Patch {
+      if io.holds(@source_name(), file)
+          and @was_read_from(file)
+          and stores(file, @head, slot, stored) {
+        patches.get(slot) is not some(patch) or patch == stored
+      }
+    }
+
+    patches[next] = @patch(next)
+  }
+
+  patches
 }
 
 fn read_blob(file: io.File, blob: Blob) -> List<u8> {

@@ -2,7 +2,8 @@
 // that as a stroke would be, and then removing the old file.
 import io
 import ./catalog { Catalog, WritingTurn }
-import ./grid { RegionId }
+import ./grid { RegionId, Slot }
+import ./patch { Patch }
 import ./region { Region }
 
 // Each commit writes the whole catalog, so a long list of regions is tidied in this many batches.
@@ -75,15 +76,41 @@ fn compact(edit turn: WritingTurn, batch: [Usage]) {
     last catalog.commit(_, saved) returned _ and identical(saved, remover.catalog)
   }
 
-  for usage in batch {
-    head = turn.catalog.regions[usage.id]
-    source = Region.open(turn.folder, usage.id, head)
-    patches = Map.of(source.slots().sorted(), slot => (slot, source.patch(slot)))
-    turn.stage(Region.empty(turn.folder, usage.id, head.generation + 1), patches)
-  }
-
+  for usage in batch { copy_region(edit turn, usage.id) }
   turn.commit()
   _ = remove_leftovers(turn)
+}
+
+// Stages a copy of the region in its next generation's file.
+fn copy_region(edit turn: WritingTurn, id: RegionId) {
+  // No cell changes. Each slot of the copy has the patch that it has in the committed file.
+  claim every original: List<u8>, copied: List<u8>, slot: Slot, patch: Patch {
+    if succeeds and has_read(original) and region.has_all_writes(copied) {
+      if region.stores(original, (old turn).catalog.regions.get(id), slot, patch) {
+        region.stores(copied, turn.draft.regions.get(id), slot, patch)
+      }
+    }
+  }
+
+  // That file is the one that it reads, and it isn't the one that it writes.
+  claim Region.open.calls.size <= 1
+  claim before Region.open(folder, opened, head) {
+    folder == (old turn).folder and opened == id and (old turn).catalog.regions.get(id) == head
+  }
+
+  claim WritingTurn.stage.calls.size <= 1
+  claim before WritingTurn.stage(_, target, _) {
+    target.id == id and not (old turn).catalog.names(id, target.generation)
+  }
+
+  head = turn.catalog.regions[id]
+  patches = Region.open(turn.folder, id, head).patches()
+  turn.stage(Region.empty(turn.folder, id, head.generation + 1), patches)
+}
+
+// All that was read from the opened region agrees with these bytes.
+spec fn has_read(file: [u8]) -> Bool {
+  every Region.open(_, _, _) returned opened { io.holds(opened.source_name(), file) }
 }
 
 // A leftover comes from tidying, from a stroke that was cut short, or from erasing a whole region.
