@@ -17,6 +17,14 @@ pub data Report {
 }
 
 pub fn survey(folder: Path, committed: Catalog) -> List<Usage> {
+  // Each region is listed, and its waste is whatever isn't live.
+  claim if succeeds { result.map(usage => usage.id) == committed.regions.keys() }
+  claim if succeeds {
+    every usage in result {
+      committed.regions.get(usage.id)?.live_bytes == usage.file_bytes - usage.wasted_bytes
+    }
+  }
+
   committed.regions.map((id, head) => {
     file = io.open(region.path(folder, id, head.generation))
     file_bytes = file.size()
@@ -55,6 +63,32 @@ pub fn tidy(folder: Path, min_waste: Size, limit: Size? = none) -> Report {
     not turn.catalog.names(copied.id, copied.generation)
   }
 
+  // It changes a region only by copying it, and copies just those that were chosen, in their order.
+  claim never uses WritingTurn.stage except [copy_region]
+  claim before copy_region(_, id) {
+    last choose returned chosen and chosen.get(copy_region.calls.size)?.id == id
+  }
+
+  claim if succeeds {
+    last choose returned chosen
+      and chosen == result.tidied
+      and copy_region.calls.size == chosen.size
+  }
+
+  // They're chosen from all of the committed regions.
+  claim before survey(surveyed, committed) {
+    any catalog.begin_writing(_) returned turn {
+      surveyed == folder and identical(committed, turn.catalog)
+    }
+  }
+
+  claim before choose(regions, least, most) {
+    last survey returned surveyed
+      and regions == surveyed
+      and least == min_waste
+      and most == (limit else regions.size)
+  }
+
   var turn = catalog.begin_writing(folder)
 
   // The survey fails if a live file is missing. A leftover may then be the best copy that there is.
@@ -64,12 +98,24 @@ pub fn tidy(folder: Path, min_waste: Size, limit: Size? = none) -> Report {
   leftovers = remove_leftovers(turn)
 
   tidied = choose(regions, min_waste, limit else regions.size)
-  for batch in tidied.chunks(tidied.size / max_commits + 1) { compact(edit turn, batch) }
+  for batch in tidied.chunks(tidied.size / max_commits + 1) {
+    invariant copy_region.calls.size <= tidied.size
+    invariant _rest.remaining().flat_map(part => part) == tidied[copy_region.calls.size..]
+
+    compact(edit turn, batch)
+  }
 
   Report { leftovers, tidied }
 }
 
 fn compact(edit turn: WritingTurn, batch: [Usage]) {
+  claim before copy_region(_, id) { batch.get(copy_region.calls.size)?.id == id }
+  claim if succeeds { copy_region.calls.size == batch.size }
+
+  claim if succeeds {
+    after copy_region(_, _) returned _ { catalog.commit returned _ }
+  }
+
   // The old files stay until all of the new ones have been staged and committed.
   claim before catalog.commit(_, _) { Region.stage never failed }
   claim before remove_leftovers(remover) {
