@@ -31,10 +31,22 @@ pub fn apply(folder: Path, stroke: Stroke) -> Outcome {
   claim catalog.begin_writing.calls.size <= 1
   claim before WritingTurn.stage(turn, region, _) { turn.has_committed(region) }
 
+  // Before it commits, it has staged the changes of every region that a coat reaches.
+  claim before WritingTurn.commit(_) {
+    any lay_out(_, _, _) returned coats {
+      every coat in coats {
+        every id, _ in coat.masks { has_staged(id) }
+      }
+    }
+  }
+
   var turn = catalog.begin_writing(folder)
   coats = lay_out(turn.folder, turn.catalog, stroke)
   var patch_count = 0, region_count = 0
-  for id in Set.of(coats.flat_map(coat => coat.masks.keys())) {
+  reached = Set.of(coats.flat_map(coat => coat.masks.keys()))
+  for id in reached {
+    invariant every other in reached { _rest.has(other) or has_staged(other) }
+
     region = open_region(turn.folder, turn.catalog, id)
     changes = changed_patches(region, id, coats)
     if changes.is_empty() { continue }
@@ -49,6 +61,18 @@ pub fn apply(folder: Path, stroke: Stroke) -> Outcome {
   :landed(turn.catalog.strokes, patch_count, region_count)
 }
 
+// The region's changes have been worked out, and were staged unless there were none.
+spec fn has_staged(id: RegionId) -> Bool {
+  any changed_patches(region, changed_id, _) returned changes {
+    region.id == id
+      and changed_id == id
+      and (changes.is_empty()
+        or any WritingTurn.stage(_, target, staged) returned _ {
+          target.id == id and identical(staged, changes)
+        })
+  }
+}
+
 fn lay_out(folder: Path, committed: Catalog, stroke: Stroke) -> List<Coat> {
   var open = Lru<RegionId, Region>(max_open_regions, max_weight: 0)
   stroke.coats(committed.regions.keys(), id => {
@@ -61,6 +85,13 @@ fn lay_out(folder: Path, committed: Catalog, stroke: Stroke) -> List<Coat> {
 }
 
 fn changed_patches(region: Region, id: RegionId, coats: [Coat]) -> Map<Slot, Patch> {
+  // A patch is rewritten only if it differs from the one that's saved.
+  claim if succeeds {
+    every slot, changed in result {
+      any Region.patch(_, read_slot) returned saved { read_slot == slot and saved != changed }
+    }
+  }
+
   var changes = Map<Slot, Patch>()
   for slot in Set.of(coats.flat_map(coat => coat.masks.get(id)?.keys() else [])) {
     before = region.patch(slot)
