@@ -44,13 +44,19 @@ pub Unconfirmed is Shown {
 // It refuses a folder with files in it, since they may be the regions of a map that has lost its
 // catalog, and tidying would then take them for leftovers.
 pub fn create(folder: Path) {
+  // The folder is looked at under the lock, so another run can't start a map there meanwhile.
+  claim before io.list_names(_) {
+    any io.lock(locked, _, is_shared) returned _ { locked == lock_path(folder) and not is_shared }
+  }
+
   io.make_folders(folder)
-  _lock = io.lock(lock_path(folder))
+  lock = io.lock(lock_path(folder))
   if not io.list_names(folder).all(name => file_trees.is_unfinished(name)) {
     fail FolderError.not_empty
   }
 
-  commit(folder, Catalog {})
+  var turn = WritingTurn { folder, catalog: Catalog {}, draft: Catalog {}, lock }
+  turn.commit()
 }
 
 // The catalog, and the lock that keeps it current.

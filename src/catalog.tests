@@ -24,6 +24,11 @@ test "a folder with no catalog isn't taken for an empty map" {
   expect create("map") fails FolderError.not_empty
 }
 
+test "a hidden file keeps a folder from being a new map's" {
+  Fs.files["map/.notes"] = [1]
+  expect create("map") fails FolderError.not_empty
+}
+
 test "a commit whose last sync fails doesn't say that nothing happened" {
   create("map")
   Disk.syncs_before_failure = 1

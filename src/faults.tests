@@ -35,6 +35,12 @@ test "whatever fails, a new map is made or can be made again" with scenarios {
   scenarios.run(main.main, autostart: false, () => check_all_or_nothing("map new", reads: [show]))
 }
 
+test "of two runs that start the same map at once, one is refused" with scenarios {
+  scenarios.run(main.main, autostart: false, () => {
+    check_concurrent("map new", "map new", reads: [show])
+  })
+}
+
 test "two commands at once act as if one ran after the other" with scenarios {
   set_time_limit(120s)
   commands = ["map paint x -1,0 1,0", "map fill o 0,0", "map tidy", show]

@@ -21,9 +21,9 @@ claim never uses files except [
   catalog.commit,
 ]
 
-// A map that exists is only written by whoever has its lock.
+// A map is only written by whoever has its lock.
 claim never uses region.Region.stage except [catalog.WritingTurn.stage]
-claim never uses catalog.commit except [catalog.WritingTurn.commit, catalog.create]
+claim never uses catalog.commit except [catalog.WritingTurn.commit]
 
 // After a failed commit, a turn can't tell which catalog is live, so it changes nothing more.
 claim before region.Region.stage(_, _) inside store.apply, tidy.tidy { catalog.commit never failed }

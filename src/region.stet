@@ -43,7 +43,7 @@ pub type Region {
   claim if @head is some(head) {
     head.generation == @generation
   } else {
-    @directory.patches.is_empty()
+    @file is none and @directory.patches.is_empty()
   }
 
 pub fn path(folder: Path, id: RegionId, generation: Size) -> Path {
@@ -244,7 +244,14 @@ pub fn Region.stage(take self, changes: Map<Slot, Patch>) -> Head? {
 
   // There's no head to commit until all that was written has been synced.
   claim if succeeds {
-    after io.File.write_at(_, _, _) returned _ { io.File.sync returned _ }
+    after io.File.write_at(written, _, _) returned _ {
+      any io.File.sync(synced) returned _ { synced.name == written.name }
+    }
+  }
+
+  // A new file's name is synced too.
+  claim before io.open_to_write(_, create, durable) {
+    durable and (create or old @head is not none)
   }
 
   claim if succeeds { io.File.write_at never failed }
