@@ -36,6 +36,14 @@ test "a commit whose last sync fails doesn't say that nothing happened" {
   expect begin_reading("map").catalog.strokes == 1
 }
 
+test "a commit whose last sync finds the disk full or read-only may have landed too" {
+  create("map")
+  Disk.sync_yielding.answer_next(:done)
+  Disk.sync_yielding.answer_next(:failed(each(:full, :denied, :read_only, :too_large)))
+  expect commit("map", Catalog { strokes: 1 }) fails Unconfirmed { .. }
+  expect begin_reading("map").catalog.strokes == 1
+}
+
 fn is_kept_out(is_reader: Bool) -> Bool {
   _lock = io.lock("map/", 0s, shared: is_reader) catch io.Error { reason: :busy, .. } {
     return true

@@ -1,6 +1,8 @@
 // Kills, power cuts, failing disks and races, for the real main on a simulated machine.
 import tasks
-import server/scenarios { check_all_or_nothing, check_concurrent, power_loss, run_command }
+import server/scenarios {
+  check_all_or_nothing, check_concurrent, main_host, power_loss, run_command,
+}
 import ./main
 
 const show = "map show -6,-4 6,4"
@@ -25,6 +27,28 @@ test "whatever fails, a stroke that starts a new region lands whole" with scenar
   with_used_map(() => check_all_or_nothing("map paint = -1,0 512,0", reads: [
     "map show -1,0 512,0",
   ]))
+}
+
+test "a stroke that exits with 3 has changed nothing, unless it says that it may have landed"
+    with scenarios {
+  last_call = 80
+  calls = each(0..=last_call)
+  with_used_map(() => {
+    main_host().edit_disk(disk => { disk.failing_calls = [calls] })
+    result = run_command("map paint x -1,0 0,0")
+    has_met_fault = main_host().edit_disk(disk => replace(edit disk.failing_calls, []).is_empty())
+    if calls == last_call { expect not has_met_fault }  // So every call has had its turn to fail.
+
+    cells = run_command("map show -1,0 0,0").stdout
+    has_landed = run_command("map info").stdout.starts_with("3 strokes")
+    expect cells == if has_landed { "xx\n" } else { ",,\n" }
+    if result.exit_code == 0 {
+      expect has_landed
+    } else {
+      expect result.exit_code == 3 and result.stdout == ""
+      expect not has_landed or result.stderr.contains("may or may not have landed")
+    }
+  })
 }
 
 test "whatever fails, tidying changes no cell" with scenarios {

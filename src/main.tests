@@ -95,6 +95,23 @@ test "a script stops at its first failure, and keeps the strokes before it" with
   })
 }
 
+test "a script that fails doesn't tidy, and an indented comment isn't a failure" with scenarios {
+  with_new_map(() => {
+    result = run_command("map play", input: "block . 0,0 511,511\n  # Rain\nfill ~ 0,0\ndig\n")
+    expect result.exit_code == 2 and result.stderr.starts_with("campaign: line 4: ")
+    expect output("play").starts_with("tidied region 0,0, ")
+  })
+}
+
+test "tidying no regions still removes leftovers" with scenarios {
+  with_new_map(() => {
+    for command in ["paint x -1,0 0,0", "paint o 0,0", "paint blank -1,0"] { _ = output(command) }
+    before = output("info")
+    expect output("tidy --regions 0") == "removed 1 leftover file\n"
+    expect output("info") == before and not before.contains(" 0 wasted")
+  })
+}
+
 test "a session at a terminal outlasts a mistake, and shares the map meanwhile" with scenarios {
   with_new_map(() => {
     session = start_command("map play", has_terminal: true)
