@@ -90,6 +90,11 @@ pub fn Area.touches_patch(self, patch: PatchId) -> Bool {
 }
 
 pub fn Area.touches_region(self, region: RegionId) -> Bool {
+  // Passing over a region that it doesn't touch loses none of the area's cells.
+  claim every cell: Point {
+    if @columns.has(cell.x) and @rows.has(cell.y) and cell.patch().region() == region { result }
+  }
+
   first = Point { x: @columns.first, y: @rows.first }.patch().region()
   last = Point { x: @columns.last, y: @rows.last }.patch().region()
   first.x <= region.x <= last.x and first.y <= region.y <= last.y
