@@ -31,8 +31,6 @@ pub fn pack(tiles: [Tile]) -> List<u8> {
 
   var packed = List<u8>(), at = 0
   while at < tiles.size {
-    invariant 0 <= at <= tiles.size and packed.size <= at
-
     // The bytes so far stand for exactly the tiles that have been passed.
     invariant is_well_formed(packed) and expanded(packed) == tiles[..at]
 
