@@ -136,7 +136,11 @@ pub fn WritingTurn.stage(edit self, take region: Region, changes: Map<Slot, Patc
   @draft.set_head(id, region.stage(changes))
 }
 
-pub fn WritingTurn.count_stroke(edit self) { @draft.strokes += 1 }
+pub fn WritingTurn.count_stroke(edit self) {
+  claim identical(@draft, Catalog { ..old @draft, strokes: old @draft.strokes + 1 })
+
+  @draft.strokes += 1
+}
 
 // Makes all that has been staged live, at once.
 pub fn WritingTurn.commit(edit self) {
@@ -178,6 +182,7 @@ fn take_turn(folder: Path, is_shared: Bool) -> Turn {
 fn commit(folder: Path, catalog: Catalog) {
   claim if succeeds { io.save(durable: true) returned _ }
   claim before io.save(to, saved, _) { to == path(folder) and saved == encode(catalog) }
+  claim never uses files except [io.save]
 
   io.save(path(folder), encode(catalog)) catch e {
     if e.reason is :other { fail Unconfirmed { cause: e } }

@@ -74,6 +74,9 @@ pub proof fn each_file_has_its_own_name(
 
 // This needs no sync, since a file that a power cut brings back is only a leftover.
 pub fn remove_file(folder: Path, id: RegionId, generation: Size) {
+  claim before io.remove(removed, _) { removed == path(folder, id, generation) }
+  claim never uses files except [io.remove]
+
   io.remove(path(folder, id, generation), durable: false)
 }
 
