@@ -19,6 +19,7 @@
 5. **Tidying changes no cell.**
 6. **Tidying takes the most wasteful region first.**
 7. **A damaged file is reported,** and never shown to me as if it were my map.
+8. **A map that an earlier build wrote still opens,** with every cell as it was.
 
 ## Other rules that a user would notice
 - A stroke that changes no cell prints `no change`, writes nothing and gets no number.
@@ -31,6 +32,8 @@
 - A session skips blank lines and lines that start with `#`. Its words need no quotes, and take none.
 - A session at a terminal goes on after a failed command. Any other stops there, without tidying.
 - The end of a session tidies the regions that waste 4,096 bytes or more. `tidy` takes any waste.
+- Tidying 64 regions or more commits them in batches, and needs free space for a whole batch's
+  copies. A batch that's cut short is done again next time. `--regions 63` commits one at a time.
 - Tidying also removes the region files that a kill, a failure or an erased region left behind, even
   with `--regions 0` or a full disk. It leaves other files alone.
 - A damaged region fails the commands that read it, and tidying stops when it gets there. Other

@@ -60,24 +60,43 @@ all of it took 16 s, and flooding all of it took 36 s and 2.3 GB of memory.
 
 ## What's proved
 
-- Writing to a region touches no byte of the directory that it was opened with, or of that
-  directory's patches. That it's opened with the committed directory, under the lock, is only tested.
-- A stroke commits at most once, and only after all of its region writes have succeeded and been
-  synced. It counts as landed only if that commit succeeded. That the new catalog and directories
-  point to the right bytes is only tested.
-- The list of regions to tidy has the most wasteful first, and passes over none for a less wasteful
-  one. Measuring the waste, and following the list, are only tested.
-- Only tidying removes region files, and never one that the catalog which it goes by names.
-- A packed patch unpacks to the same cells, and no two cells have the same place in the same patch
-  and region.
+The proofs are about the calls that the program makes, and assume that a file keeps what's written
+to it and that no other program changes it. What a crash leaves on the disk is only tested.
+
+**Saving**
+- Regions and the catalog are written only while the folder's lock is held. A stroke takes that lock
+  once, reads the catalog under it, and still has it at its commit.
+- No write touches a byte of the committed directory or its patches. No two regions share a file.
+- After a stroke's writes to a region, its new head leads to each changed patch, and to the same
+  patches as before in every other slot. The catalog that's saved has those heads, and the old ones
+  for the other regions.
+- A stroke commits at most once, and only after its changes to every region have been written and
+  synced. It counts as landed only if that commit succeeded. Working out the changes is only tested.
+- A stroke rewrites no patch that's the same as the saved one.
+
+**Tidying**
+- A region's copy has the same patch in every slot as the committed file has, so no cell changes.
+  It's never written into a file that the catalog names.
+- Regions are copied and committed from the most wasteful down, and none is passed over for a less
+  wasteful one. Waste is a file's size less its live patches and directory. That the size is taken
+  from the right file is only tested.
+- Only tidying removes region files, and never one that the committed catalog names. After a failed
+  commit, a command writes and removes no more.
+
+**Reading**
+- If an undamaged region is read without an error, each patch is the one that its file stores. That
+  such a read doesn't fail is only tested.
+- A patch and a catalog read back from their bytes as they were, and no two cells have the same place
+  in the same patch and region.
 
 ## What's only tested or checked at run time
 
-- Which cells each stroke paints, what `show` prints, and that only changed patches are rewritten.
-  These are compared with a plain map, on generated strokes.
-- That tidying changes no cell.
-- That a stroke is all there or not at all after a kill, a power cut or a disk error, and that one
-  which was reported is never lost. These are simulated at the commands' file operations, and
-  test/kill.sh kills the real program.
-- That commands which run at the same time take turns.
+- Which cells each stroke paints, and what `show` prints. These are compared with a plain map, on
+  generated strokes.
+- That a stroke is all there or not at all after a kill, a power cut or a disk error, that one which
+  was reported is never lost, and that tidying which is cut short changes no cell. These are
+  simulated at the commands' file operations, and test/kill.sh kills the real program.
+- That the lock makes commands take turns, and that `show` holds it while it reads.
+- That a map from an earlier build can be shown, painted and tidied. test/maps/ keeps one.
+- The messages and exit codes, and the waste at which a session's end tidies a region.
 - Damage is caught at run time, by a checksum on each patch, directory and catalog that's read.
