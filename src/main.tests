@@ -35,6 +35,15 @@ test "each kind of stroke is saved, where four regions meet" with scenarios {
   })
 }
 
+test "one large block erases a small map" with scenarios {
+  with_new_map(() => {
+    _ = output("room 0,0 9,9")
+    expect output("block blank -1000000,-1000000 1000000,1000000")
+      == "stroke 2: 1 patch in 1 region\n"
+    expect output("info") == "2 strokes, 0 regions\n"
+  })
+}
+
 test "tidy goes down the list that info prints" with scenarios {
   with_new_map(() => {
     for command in ["room -9,0 40,40", "paint x -5,5 5,5", "paint x 0,-1", "paint blank 0,-1"] {
