@@ -2,7 +2,7 @@ import io
 import system { FakeDisk }
 import ./flood { NotEnclosed }
 import ./grid { Point }
-import ./model { Model, Sketches, sketched_area }
+import ./model { Model, Sketches, Spot, reach, sketched_area }
 
 with Fs, Disk, FileInfo, FileControl = FakeDisk.new()
 
@@ -16,8 +16,8 @@ fn printed(area: Area) -> Text {
 
 test "any area of the saved map prints as a plain map's does" (
   sketches: Sketches,
-  a: model.Spot,
-  b: model.Spot,
+  a: Spot,
+  b: Spot,
 ) {
   catalog.create("map")
   var plain = Model {}
@@ -31,6 +31,54 @@ test "any area of the saved map prints as a plain map's does" (
   }
 
   for area in [sketched_area, model.area(a, b)] { expect printed(area) == plain.printed(area) }
+}
+
+// Checks that on a full sketched area, `stroke` erases what the much smaller `like` does on a plain
+// map. A stroke whose work grows with the bare ground that it crosses would never finish.
+fn check_erasing(stroke: Stroke, like: Stroke) {
+  ground = Stroke.block('.', sketched_area)
+  var plain = Model {}
+  expect plain.apply(ground) and plain.apply(like)
+
+  catalog.create("map")
+  _ = apply("map", ground)
+  _ = apply("map", stroke)
+  expect printed(sketched_area) == plain.printed(sketched_area)
+}
+
+fn just_outside(point: Point) -> Point {
+  at(point.x.clamp(-reach - 1, reach + 1), point.y.clamp(-reach - 1, reach + 1))
+}
+
+test "a blank block or room of any size erases the paint under it" (a: Point, b: Point) {
+  area = Area.between(a, b)
+  check_erasing(
+    each(Stroke.block(' ', area), Stroke.room(' ', ' ', area)),
+    like: :block(' ', Area.between(just_outside(a), just_outside(b))),
+  )
+}
+
+// Enough strides to leave the sketched area, and few enough to stay within an Int.
+type Strides = Int where 2 * reach <= it <= 1 << 55
+
+test "a blank line of any length erases the paint under it" (
+  through: Spot,
+  stride: (i8, i8),
+  back: Strides,
+  on: Strides,
+) {
+  ends = [-back, on, -2 * reach, 2 * reach].map(
+    count => at(through.x + count * stride.0, through.y + count * stride.1)
+  )
+  check_erasing(:line(' ', copy ends[..2]), like: :line(' ', copy ends[2..]))
+}
+
+test "a blank line from one furthest corner to another erases both, and the middle" {
+  (low, high) = (Int.min_value(), Int.max_value())
+  points = each([at(low, low), at(0, 0), at(high, high)], [at(high, low), at(0, -1), at(low, high)])
+  catalog.create("map")
+  for point in points { _ = apply("map", :line('#', [point])) }
+  expect apply("map", :line(' ', [points[0], points[2]])) == :landed(4, 3, 3)
 }
 
 test "a stroke rewrites only the patches in which a cell changed" {
