@@ -7,7 +7,7 @@
   bytes, since that's what tidying gives back.
 - **Who starts the tidying between sessions?** A session does as it ends, and `tidy` does on demand.
 - **Should a stroke have a largest size?** The spec gives none, so there's none. A mistyped corner
-  can ask for more memory or disk than the machine has. The map is then left as it was.
+  can ask for more memory or disk than the machine has. The map's cells are then left as they were.
 
 ## Rules that must always hold
 1. **A stroke lands whole.** It appears in every region that it crosses, or in none.
@@ -25,6 +25,7 @@
 - A stroke that changes no cell prints `no change`, writes nothing and gets no number.
 - A rectangle includes both corners, in either order. A room's wall is its outermost cells, and a
   room replaces whatever was under it.
+- A blank block, floor, wall or line can be any size, since it passes over unpainted regions.
 - A line has the same cells whichever end it's drawn from. A fill doesn't go diagonally, so a slanted
   line holds it.
 - `show` prints a space for each blank cell, even at the end of a row.

@@ -35,24 +35,27 @@ pub fn Coat.add_area(edit self, area: Area) {
 }
 
 // Adds the cell nearest to the straight line at each step along its longer axis. A tie goes to the
-// larger coordinate, so the line has the same cells whichever end it's drawn from.
-pub fn Coat.add_line(edit self, from: Point, to: Point) {
+// larger coordinate, so the line has the same cells whichever end it's drawn from. It skips the
+// steps that aren't level with any of `parts`, which have to lie between the two ends.
+pub fn Coat.add_line(edit self, from: Point, to: Point, parts: [Area]) {
   (across, down) = (i128(to.x) - from.x, i128(to.y) - from.y)
-  steps = max(across.abs(), down.abs())
-  var at = from, x_error = steps, y_error = steps
-  loop {
-    @mask_to_edit(at.patch())[offset(at.y)] |= u32(1) << offset(at.x)
-    if at == to { break }
-    at.x += advance(edit x_error, across, steps)
-    at.y += advance(edit y_error, down, steps)
+  is_wide = across.abs() >= down.abs()
+  for span in Set.of(parts.map(part => if is_wide { part.columns } else { part.rows })) {
+    for at in span.first..=span.last {
+      cell = if is_wide {
+        Point { x: at, y: nearest(from.y, down, i128(at) - from.x, across) }
+      } else {
+        Point { x: nearest(from.x, across, i128(at) - from.y, down), y: at }
+      }
+
+      @mask_to_edit(cell.patch())[offset(cell.y)] |= u32(1) << offset(cell.x)
+    }
   }
 }
 
-// Takes one of the `steps` that cover `distance`, and returns how many cells that moves. `error`
-// is how far into its cell the true line is, where a whole cell is `2 * steps`.
-fn advance(edit error: i128, distance: i128, steps: i128) -> Int {
-  error += 2 * distance
-  moved = if error < 0 { -1 } else if error >= 2 * steps { 1 } else { 0 }
-  error -= 2 * steps * moved
-  moved
+// Rounds `start + distance * done / whole` to the nearest Int, and a tie to the larger one.
+fn nearest(start: Int, distance: i128, done: i128, whole: i128) -> Int {
+  if done == 0 { return start }
+  halves = (2 * distance).mul_div(done, whole, :floor) else panic("`done` is a part of `whole`")
+  Int(start + (halves + 1).floor_div(2))
 }

@@ -77,6 +77,18 @@ pub fn Span.offsets_in(self, patch: Int) -> (Offset, Offset) {
   (first, last)
 }
 
+// All but its two ends.
+pub fn Span.inside(self) -> Span? {
+  if @first == @last or @first + 1 == @last { return none }
+  Span { first: @first + 1, last: @last - 1 }
+}
+
+// Those of these cells that are in one column or row of regions.
+fn Span.part_in(self, region: Int) -> Span {
+  start = region * region_side * patch_side
+  Span { first: max(@first, start), last: min(@last, start + (region_side * patch_side - 1)) }
+}
+
 // A rectangle of cells.
 pub data Area { columns: Span, rows: Span }
 
@@ -85,6 +97,8 @@ pub fn Area.between(a: Point, b: Point) -> Area {
   Area { columns: Span.between(a.x, b.x), rows: Span.between(a.y, b.y) }
 }
 
+spec fn Area.has(self, cell: Point) -> Bool { @columns.has(cell.x) and @rows.has(cell.y) }
+
 pub fn Area.touches_patch(self, patch: PatchId) -> Bool {
   @columns.patches().has(patch.x) and @rows.patches().has(patch.y)
 }
@@ -92,10 +106,20 @@ pub fn Area.touches_patch(self, patch: PatchId) -> Bool {
 pub fn Area.touches_region(self, region: RegionId) -> Bool {
   // Passing over a region that it doesn't touch loses none of the area's cells.
   claim every cell: Point {
-    if @columns.has(cell.x) and @rows.has(cell.y) and cell.patch().region() == region { result }
+    if @has(cell) and cell.patch().region() == region { result }
   }
 
   first = Point { x: @columns.first, y: @rows.first }.patch().region()
   last = Point { x: @columns.last, y: @rows.last }.patch().region()
   first.x <= region.x <= last.x and first.y <= region.y <= last.y
+}
+
+pub fn Area.part_in(self, region: RegionId) -> Area? {
+  // It has just the cells that are both in the area and in the region.
+  claim every cell: Point {
+    (result is some(part) and part.has(cell)) == (@has(cell) and cell.patch().region() == region)
+  }
+
+  if not @touches_region(region) { return none }
+  Area { columns: @columns.part_in(region.x), rows: @rows.part_in(region.y) }
 }

@@ -3,7 +3,7 @@ import ./coat { Coat }
 import ./flood { flood }
 import ./grid { Area, PatchId, Point, RegionId, Span }
 import ./patch { Patch }
-import ./tiles { Tile }
+import ./tiles { Tile, blank }
 
 pub type Stroke =
   | line(tile: Tile, through: List<Point>)
@@ -11,41 +11,62 @@ pub type Stroke =
   | room(wall: Tile, floor: Tile, area: Area)
   | fill(tile: Tile, start: Point)
 
-// The stroke's coats, in the order that they go on. Only a fill looks at the map.
+// The stroke's coats, which don't overlap. Only a fill reads the map's cells.
+// Everything outside `painted_regions` has to be blank.
 pub fn Stroke.coats<E>(
   self,
   painted_regions: [RegionId],
   read_patch: fn(PatchId) -> Patch fails E,
 ) -> List<Coat> {
   match self {
-    :line(tile, points) => [line(tile, points)]
-    :block(tile, area) => [block(tile, area)]
-    :room(wall, floor, area) => [block(floor, area), outline(wall, area)]
+    :line(tile, points) => [line(tile, points, painted_regions)]
+    :block(tile, area) => [blocks(tile, [area], painted_regions)]
+    :room(wall, floor, area) => {
+      [blocks(floor, inside(area), painted_regions), blocks(wall, sides(area), painted_regions)]
+    }
     :fill(tile, start) => [flood(tile, start, painted_regions, read_patch)]
   }
 }
 
-fn line(tile: Tile, points: [Point]) -> Coat {
-  var coat = Coat(tile)
-  for at, from in points { coat.add_line(from, points.get(at + 1) else from) }
-  coat
+// The parts of an area in which a tile could change a cell. An eraser passes over unpainted
+// regions, so it costs no more for being much larger than the map.
+fn parts_to_cover(tile: Tile, area: Area, painted_regions: [RegionId]) -> List<Area> {
+  if tile == blank { painted_regions.filter_map(region => area.part_in(region)) } else { [area] }
 }
 
-fn block(tile: Tile, area: Area) -> Coat {
+fn line(tile: Tile, points: [Point], painted_regions: [RegionId]) -> Coat {
   var coat = Coat(tile)
-  coat.add_area(area)
-  coat
-}
-
-fn outline(tile: Tile, area: Area) -> Coat {
-  var coat = Coat(tile)
-  for y in [area.rows.first, area.rows.last] {
-    coat.add_area(Area { ..area, rows: Span.between(y, y) })
-  }
-
-  for x in [area.columns.first, area.columns.last] {
-    coat.add_area(Area { ..area, columns: Span.between(x, x) })
+  for at, from in points {
+    to = points.get(at + 1) else from
+    coat.add_line(from, to, parts_to_cover(tile, Area.between(from, to), painted_regions))
   }
 
   coat
+}
+
+fn blocks(tile: Tile, areas: [Area], painted_regions: [RegionId]) -> Coat {
+  var coat = Coat(tile)
+  for area in areas {
+    for part in parts_to_cover(tile, area, painted_regions) { coat.add_area(part) }
+  }
+
+  coat
+}
+
+// A room's floor, if it's large enough to have one.
+fn inside(room: Area) -> List<Area> {
+  columns = room.columns.inside() else return []
+  rows = room.rows.inside() else return []
+  [Area { columns, rows }]
+}
+
+// A room's walls.
+fn sides(room: Area) -> List<Area> {
+  Area { columns, rows } = room
+  [
+    Area { columns, rows: Span.between(rows.first, rows.first) },
+    Area { columns, rows: Span.between(rows.last, rows.last) },
+    Area { columns: Span.between(columns.first, columns.first), rows },
+    Area { columns: Span.between(columns.last, columns.last), rows },
+  ]
 }

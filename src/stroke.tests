@@ -49,6 +49,10 @@ test "strokes paint the cells that a plain map does" (sketches: Sketches) {
   check_against_model(sketches.map(sketch => sketch.stroke()))
 }
 
+test "a room with blank walls is only its floor" {
+  check_against_model([:room(' ', '.', Area.between(at(0, 0), at(each(0..4), each(0..4))))])
+}
+
 test "a line that's erased from its other end leaves nothing" (x: i8, y: i8) {
   var sheet = Sheet {}
   sheet.apply(:line('#', [at(0, 0), at(x, y)]))
