@@ -174,6 +174,17 @@ test "a damaged or missing file is reported, and isn't printed or painted over" 
   })
 }
 
+test "a file that's cut short by less than its waste is reported too" with scenarios {
+  with_new_map(() => {
+    for command in ["room 0,0 40,40", "paint x 5,5"] { _ = output(command) }
+    saved = read_file_bytes("map/region.0.0.0") else panic("it was just painted")
+    write_file("map/region.0.0.0", saved[..saved.size - 20])
+    for command in ["show 0,0 0,0", "info", "tidy --regions 0", "play"] {
+      expect run_command("map {command}") == refusal(3, `"map/region.0.0.0" is damaged`)
+    }
+  })
+}
+
 test "a reader that goes away ends the tool with 141" with scenarios {
   with_new_map(() => {
     process = start_command("map show 0,0 9,9")
