@@ -1,6 +1,6 @@
 import system { FakeDisk }
 import ./grid { Area, Point }
-import ./model { Sketches, sketched_area }
+import ./model { Near, Sketches, sketched_area }
 import ./store
 
 with Fs, Disk, FileInfo, FileControl = FakeDisk.new()
@@ -147,4 +147,34 @@ test "a damaged region is reported, and isn't copied under a new checksum" {
   before = copy Fs.files
   expect tidy("map", min_waste: 1) fails region.Damaged { .. }
   expect Fs.files == before
+}
+
+fn is_readable() -> Bool {
+  whole_region = Area.between(Point { x: 0, y: 0 }, Point { x: 511, y: 511 })
+  _ = store.picture_of("map", whole_region) catch region.Damaged(_) { return false }
+  true
+}
+
+// Short lines in one region, which leave its directory before, among or after its patches.
+type Column = Int where 0 <= it < 3
+type Dabs = List<(Column, Near)> where 1 <= it.size <= 6
+
+test "however a file is cut short, tidying refuses just when a cell was lost" (dabs: Dabs) {
+  catalog.create("map")
+  for (column, length) in dabs {
+    x = column * 32
+    _ = store.apply("map", :line('#', [Point { x, y: 0 }, Point { x, y: length.abs() }]))
+  }
+
+  saved = io.read("map/region.0.0.0")
+  for size in 0..=saved.size {
+    io.save("map/region.0.0.0", saved[..size])
+    io.save("map/region.0.0.1", "left over")
+    if is_readable() {
+      expect tidy("map", min_waste: 1, limit: 0).leftovers == 1
+    } else {
+      expect tidy("map", min_waste: 1, limit: 0) fails region.Damaged { .. }
+      expect io.exists("map/region.0.0.1")
+    }
+  }
 }
