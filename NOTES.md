@@ -39,7 +39,8 @@
   with `--regions 0` or a full disk. It leaves other files alone.
 - A damaged region fails the commands that read it, and tidying stops when it gets there. Other
   regions can still be shown and painted. There's no repair.
-- While a region's file is missing, or too short for its patches, `info` and `tidy` only report that.
+- While a region's file is missing or cut short, or its directory is damaged, `info` and `tidy` only
+  report that. `info` doesn't read the patches, so it misses damage inside one.
 - A command waits while another is changing the map. A session that's idle holds nobody up.
 - A stroke that exits with 3 has changed nothing, unless its message says that it may have landed, or
   is about standard output. `info` has the number of the last stroke that did land.

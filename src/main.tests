@@ -185,6 +185,18 @@ test "a file that's cut short by less than its waste is reported too" with scena
   })
 }
 
+test "info and tidy report a damaged directory" with scenarios {
+  with_new_map(() => {
+    _ = output("paint x 0,0")
+    var saved = read_file_bytes("map/region.0.0.0") else panic("it was just painted")
+    saved[saved.size - 1] ^= 1
+    write_file("map/region.0.0.0", saved)
+    for command in ["info", "tidy"] {
+      expect run_command("map {command}") == refusal(3, `"map/region.0.0.0" is damaged`)
+    }
+  })
+}
+
 test "a reader that goes away ends the tool with 141" with scenarios {
   with_new_map(() => {
     process = start_command("map show 0,0 9,9")

@@ -46,7 +46,7 @@ pub type Region {
     @file is none and @directory.patches.is_empty()
   }
 
-pub fn path(folder: Path, id: RegionId, generation: Size) -> Path {
+fn path(folder: Path, id: RegionId, generation: Size) -> Path {
   "{folder}/{file_name(id, generation)}"
 }
 
@@ -109,6 +109,19 @@ pub spec fn Region.is_named(self, name: Str) -> Bool {
 // The name of the file that it reads.
 pub spec fn Region.source_name(self) -> Str {
   if @file is some(file) { file.name } else { "" }
+}
+
+// Fails if the file has lost any byte of a live patch or of the directory.
+pub fn Region.file_size(self) -> Size {
+  claim never uses files except [files.read]
+  claim if succeeds and @file is not none {
+    every to: Int { @is_vacant(result, to) }
+  }
+
+  file = @file else return 0
+  size = file.size()
+  if size < @vacant_space().end { fail Damaged { file: file.name } }
+  size
 }
 
 pub fn Region.slots(self) -> List<Slot> { @directory.patches.keys() }

@@ -26,11 +26,8 @@ pub fn survey(folder: Path, committed: Catalog) -> List<Usage> {
   }
 
   committed.regions.map((id, head) => {
-    file = io.open(region.path(folder, id, head.generation))
-    file_bytes = file.size()
-    wasted_bytes = Size.of(file_bytes - head.live_bytes)
-      else fail region.Damaged { file: file.name }
-    Usage { id, file_bytes, wasted_bytes }
+    file_bytes = Region.open(folder, id, head).file_size()
+    Usage { id, file_bytes, wasted_bytes: file_bytes - head.live_bytes }
   })
 }
 
@@ -91,7 +88,7 @@ pub fn tidy(folder: Path, min_waste: Size, limit: Size? = none) -> Report {
 
   var turn = catalog.begin_writing(folder)
 
-  // The survey fails if a live file is missing. A leftover may then be the best copy that there is.
+  // The survey fails if a live file is missing or cut short. A leftover may then be the best copy.
   regions = survey(folder, turn.catalog)
 
   // This needs no free space, so it has to come before the copying, which does.
