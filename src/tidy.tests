@@ -1,3 +1,4 @@
+import file_details
 import system { FakeDisk }
 import ./grid { Area, Point }
 import ./model { Near, Sketches, sketched_area }
@@ -177,4 +178,11 @@ test "however a file is cut short, tidying refuses just when a cell was lost" (d
       expect io.exists("map/region.0.0.1")
     }
   }
+}
+
+test "a private region is still private after it's tidied" {
+  paint_regions([10])
+  file_details.chmod("map/region.0.0.0", 0o600)
+  _ = tidy("map", min_waste: 1)
+  expect file_details.metadata("map/region.0.0.1", follow: true)?.mode == 0o600
 }
