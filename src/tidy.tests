@@ -186,3 +186,41 @@ test "a private region is still private after it's tidied" {
   _ = tidy("map", min_waste: 1)
   expect file_details.metadata("map/region.0.0.1", follow: true)?.mode == 0o600
 }
+
+// Who may use a file. Its owner can always read and write it.
+data Access { shared_mode: SharedMode, user: u16, group: u16 }
+type SharedMode = Int where 0 <= it <= 0o77
+
+fn Access.give_to(self, path: Path) {
+  file_details.chown(path, Int(@user), Int(@group))
+  file_details.chmod(path, 0o600 + @shared_mode)
+  io.sync(path)
+}
+
+fn Access.is_that_of(self, path: Path) -> Bool {
+  file = file_details.metadata(path, follow: true) else return false
+  file.mode == 0o600 + @shared_mode and file.user == @user and file.group == @group
+}
+
+test "no stroke or tidying changes who may use a file, even if the power fails" (
+  of_catalog: Access,
+  of_regions: [Access; 2],
+  changes: u8,
+) {
+  paint_regions([10, 20])
+  of_catalog.give_to("map/catalog")
+  for x, access in of_regions { access.give_to("map/region.{x}.0.0") }
+
+  Disk.power_loss_after = Int(changes)
+  for tile in "ab".bytes {
+    _ = store.apply("map", :line(tile, [Point { x: 511, y: 0 }, Point { x: 512, y: 0 }])) catch _ {}
+    _ = tidy("map", min_waste: 1) catch _ {}
+  }
+
+  Disk.restart(Int(changes))
+  expect of_catalog.is_that_of("map/catalog")
+  turn = catalog.begin_reading("map")
+  for id, head in turn.catalog.regions {
+    expect of_regions[id.x].is_that_of("map/region.{id.x}.0.{head.generation}")
+  }
+}
