@@ -37,6 +37,8 @@
   copies. A batch that's cut short is done again next time. `--regions 63` commits one at a time.
 - Tidying also removes the region files that a kill, a failure or an erased region left behind, even
   with `--regions 0` or a full disk. It leaves other files alone.
+- Tidying keeps each region's mode and group, and its owner too if root does the tidying. It stops at
+  a region that's write-protected. A newly painted region gets the permissions of any new file.
 - A damaged region fails the commands that read it, and tidying stops when it gets there. Other
   regions can still be shown and painted. There's no repair.
 - While a region's file is missing or cut short, or its directory is damaged, `info` and `tidy` only

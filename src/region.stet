@@ -221,6 +221,7 @@ spec fn misses(extent: Extent, from: Int, to: Int) -> Bool {
 // nothing, if the region would be all blank.
 pub fn Region.stage(take self, changes: Map<Slot, Patch>) -> Head? {
   // It changes no file but its own.
+  claim before io.create_new(created, _) { (old self).is_named(created.display()) }
   claim before io.File.write_at(file, _, _) { (old self).is_named(file.name) }
   claim before io.File.resize(file, _) { (old self).is_named(file.name) }
 
@@ -273,6 +274,7 @@ pub fn Region.stage(take self, changes: Map<Slot, Patch>) -> Head? {
   claim if succeeds { io.File.write_at never failed }
   claim never uses files except [
     files.read,
+    io.create_new,
     io.open_to_write,
     io.File.resize,
     io.File.write_at,
@@ -282,6 +284,12 @@ pub fn Region.stage(take self, changes: Map<Slot, Patch>) -> Head? {
   var patches = copy @directory.patches
   patches.retain((slot, _) => not changes.has(slot))
   if patches.is_empty() and changes.all((_, patch) => patch.is_blank()) { return none }
+
+  // A tidied copy gets the mode and the owner of the file that it will replace.
+  if @head is none and @generation > 0 {
+    replaced = path(@folder, @id, @generation - 1)
+    _ = io.create_new(path(@folder, @id, @generation), replacing: replaced)
+  }
 
   var space = @vacant_space()
   file = io.open_to_write(path(@folder, @id, @generation), create: @file is none)

@@ -187,6 +187,13 @@ test "a private region is still private after it's tidied" {
   expect file_details.metadata("map/region.0.0.1", follow: true)?.mode == 0o600
 }
 
+test "tidying stops at a region that's write-protected" {
+  paint_regions([10, 20])
+  file_details.chmod("map/region.0.0.0", 0o444)
+  expect tidy("map", min_waste: 1) fails io.Error { reason: :denied, .. }
+  expect tidied_columns() == [1]
+}
+
 // Who may use a file. Its owner can always read and write it.
 data Access { shared_mode: SharedMode, user: u16, group: u16 }
 type SharedMode = Int where 0 <= it <= 0o77
