@@ -35,6 +35,18 @@ test "each kind of stroke is saved, where four regions meet" with scenarios {
   })
 }
 
+test "every command takes any spelling of the map's folder" with scenarios {
+  folder = each("map/.", "map/", "map/./", "./map/.", "map//")
+  scenarios.run(main, autostart: false, () => {
+    for command in ["new", "paint x 0,0", "paint o 0,0", "info", "tidy", "play", "show 0,0 0,0"] {
+      result = run_command("{folder} {command}")
+      expect result.stderr == "" and result.exit_code == 0
+    }
+
+    expect output("show 0,0 0,0") == "o\n"
+  })
+}
+
 test "one large block erases a small map" with scenarios {
   with_new_map(() => {
     _ = output("room 0,0 9,9")
