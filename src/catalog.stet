@@ -192,8 +192,8 @@ fn commit(folder: Path, catalog: Catalog) {
 
 fn path(folder: Path) -> Path { "{folder}/catalog" }
 
-// The slash makes it a lock on the folder itself.
-fn lock_path(folder: Path) -> Path { "{folder}/" }
+// This ending makes it a lock on the folder itself. A bare slash would be invalid after `map/.`.
+fn lock_path(folder: Path) -> Path { "{folder}/." }
 
 fn encode(catalog: Catalog) -> List<u8> {
   body = bytes.encode(catalog)
