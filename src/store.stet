@@ -31,6 +31,13 @@ pub fn apply(folder: Path, stroke: Stroke) -> Outcome {
   claim catalog.begin_writing.calls.size <= 1
   claim before WritingTurn.stage(turn, region, _) { turn.has_committed(region) }
 
+  // It stages nothing but the patches that it has just found to differ in that region.
+  claim before WritingTurn.stage(_, region, staged) {
+    last changed_patches(compared, _, _) returned changes
+      and identical(compared, region)
+      and identical(changes, staged)
+  }
+
   // Before it commits, it has staged the changes of every region that a coat reaches.
   claim before WritingTurn.commit(_) {
     any lay_out(_, _, _) returned coats {

@@ -60,6 +60,9 @@ pub fn tidy(folder: Path, min_waste: Size, limit: Size? = none) -> Report {
     not turn.catalog.names(copied.id, copied.generation)
   }
 
+  // Nor does it remove one, since leftovers are all that it removes.
+  claim never uses region.remove_file except [remove_leftovers]
+
   // It changes a region only by copying it, and copies just those that were chosen, in their order.
   claim never uses WritingTurn.stage except [copy_region]
   claim before copy_region(_, id) {
