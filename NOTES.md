@@ -8,6 +8,18 @@
 - **Who starts the tidying between sessions?** A session does as it ends, and `tidy` does on demand.
 - **Should a stroke have a largest size?** The spec gives none, so there's none. A mistyped corner
   can ask for more memory or disk than the machine has. The map's cells are then left as they were.
+- **Should a hard-linked copy of a map be safe?** It isn't. After `cp -al`, the two share region
+  files, and painting either can destroy the other's patches, which are then reported as damaged.
+  A stroke could first copy any file that has a second name, at the cost of rewriting the region.
+- **Should a failure on a full disk give its space back?** It doesn't, so smaller strokes then fail
+  too. `tidy --regions 0` removes the new files. What was added to an existing file stays until
+  that region is painted, or there's room to tidy it. Tidying could cut those ends off first.
+- **Should there be a way past a damaged region?** There's none. It can't even be erased, and it
+  holds up tidying for good. Tidying could skip it, or a command could drop its lost patches.
+- **Should a script's last line count if it has no newline?** It does, as some editors save files
+  that way. So if a pipe's writer dies within `block . 0,0 10,15`, a smaller block may be painted.
+- **Should tidying set unknown region files aside?** It removes them. If someone restores just an
+  older `catalog`, the regions first painted since then show as blank, and tidying deletes them.
 
 ## Rules that must always hold
 1. **A stroke lands whole.** It appears in every region that it crosses, or in none.

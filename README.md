@@ -55,6 +55,9 @@ Tidying copies a region's live patches to the next generation's file, commits th
 and then removes the old file. All of this survives a power cut too, provided that the disk keeps
 what was synced, and that a torn write spoils only the bytes that were being written.
 
+To back a map up, copy its whole folder between commands, as `flock -s keep cp -a keep backup` does.
+Don't use hard links (`cp -al`), since region files are changed in place.
+
 On a map of 6.4 billion painted cells, a small stroke took 10 ms and a screenful took 5 ms. Tidying
 all of it took 16 s, and flooding all of it took 36 s and 2.3 GB of memory.
 
@@ -96,7 +99,9 @@ to it and that no other program changes it. What a crash leaves on the disk is o
 - That a stroke is all there or not at all after a kill, a power cut or a disk error, that one which
   was reported is never lost, and that tidying which is cut short changes no cell. These are
   simulated at the commands' file operations, and test/kill.sh kills the real program.
+- That erasing passes over unpainted regions, and that tidying keeps a region's permissions.
 - That the lock makes commands take turns, and that `show` holds it while it reads.
 - That a map from an earlier build can be shown, painted and tidied. test/maps/ keeps one.
 - The messages and exit codes, and the waste at which a session's end tidies a region.
 - Damage is caught at run time, by a checksum on each patch, directory and catalog that's read.
+  `info` and `tidy` also check that each region's file is long enough.
