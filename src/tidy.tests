@@ -209,11 +209,17 @@ fn Access.is_that_of(self, path: Path) -> Bool {
   file.mode == 0o600 + @shared_mode and file.user == @user and file.group == @group
 }
 
+// Linux has this file, and std reads it to tell whether the id 65534 is a real one.
+fn add_uid_map() {
+  Fs.write_file("/proc/self/uid_map", "         0          0 4294967295\n")
+}
+
 test "no stroke or tidying changes who may use a file, even if the power fails" (
   of_catalog: Access,
   of_regions: [Access; 2],
   changes: u8,
 ) {
+  add_uid_map()
   paint_regions([10, 20])
   of_catalog.give_to("map/catalog")
   for x, access in of_regions { access.give_to("map/region.{x}.0.0") }
@@ -230,4 +236,13 @@ test "no stroke or tidying changes who may use a file, even if the power fails" 
   for id, head in turn.catalog.regions {
     expect of_regions[id.x].is_that_of("map/region.{id.x}.0.{head.generation}")
   }
+}
+
+test "a region that belongs to nobody and nogroup still does after it's tidied" {
+  add_uid_map()
+  access = Access { shared_mode: 0o60, user: 65534, group: 65534 }
+  paint_regions([10])
+  access.give_to("map/region.0.0.0")
+  _ = tidy("map", min_waste: 1)
+  expect access.is_that_of("map/region.0.0.1")
 }
