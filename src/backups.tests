@@ -4,7 +4,10 @@ import io
 import system { FakeDisk }
 import ./catalog
 import ./grid { Area, Point }
+import ./model { Ink, Model }
 import ./store
+import ./stroke { Stroke }
+import ./tidy
 
 with Fs, Disk, FileInfo, FileControl = FakeDisk.new()
 
@@ -34,4 +37,51 @@ test "painting a map leaves its hard-linked backup as it was" {
   expect printed("a", room).lines()
     == ["##########", "#x.......#", "#.yz.....#", "#........#", "##########"]
   expect printed("b", room) == plain_room
+}
+
+// A row of eight cells, half of which are in each of two regions.
+type Column = Int where -4 <= it < 4
+const row = Area.between(Point { x: -4, y: 0 }, Point { x: 3, y: 0 })
+
+// Erasing a half of the row leaves its region's file behind, and a copy may still be using that.
+type Step = paint(Ink, Column, Column) | erase_half(Column) | tidy | back_up
+type Steps = List<(u8, Step)> where it.size <= 12
+
+fn Step.stroke(self) -> Stroke? {
+  match self {
+    :paint(ink, from, to) => :line(ink.tile, [at(from, 0), at(to, 0)])
+    :erase_half(x) => :line(' ', if x < 0 { [at(-4, 0), at(-1, 0)] } else { [at(0, 0), at(3, 0)] })
+    :tidy | :back_up => none
+  }
+}
+
+fn map_folder(number: Int) -> Path { system.any_path("map{number}") }
+
+fn files_in(folder: Path) -> List<(Text, List<u8>)> {
+  io.list_names(folder).map(name => (name, io.read("{folder}/{name}")))
+}
+
+test "whatever is done to one map, its linked copies keep every byte" (steps: Steps) {
+  floor = Stroke.block('.', row)
+  var maps: List<Model> = [Model {}]
+  expect maps[0].apply(floor)
+  catalog.create(map_folder(0))
+  _ = store.apply(map_folder(0), floor)
+
+  for (choice, step) in [(u8(0), Step.back_up)] + steps {
+    chosen = Int(choice) % maps.size
+    before = List.filled_by(maps.size, n => files_in(map_folder(n)))
+    if step.stroke() is some(stroke) {
+      expect maps[chosen].apply(stroke)
+      _ = store.apply(map_folder(chosen), stroke)
+    } else if step is :tidy {
+      _ = tidy.tidy(map_folder(chosen), min_waste: 1)
+    } else {
+      link_copy(map_folder(chosen), map_folder(maps.size))
+      maps.push(maps[chosen])
+    }
+
+    for n, files in before { expect n == chosen or files_in(map_folder(n)) == files }
+    for n, plain in maps { expect printed(map_folder(n), row) == plain.printed(row) }
+  }
 }

@@ -4,6 +4,7 @@ part region_contents
 
 import bytes { Bytes }
 import crc
+import file_details
 import io
 import ./grid { RegionId, Slot }
 import ./patch { Patch }
@@ -216,6 +217,13 @@ spec fn misses(extent: Extent, from: Int, to: Int) -> Bool {
   extent.at + extent.size <= from or to <= extent.at
 }
 
+// The file has been found to have no other hard link, or has just been created.
+spec fn has_one_name(file: io.File) -> Bool {
+  (any file_details.metadata_of<io.File>(examined) returned details {
+    examined.name == file.name and details.links <= 1
+  }) or any io.create_new(created, _) returned _ { created.display() == file.name }
+}
+
 // Writes the changed patches and a new directory into vacant space, and returns the head that would
 // commit them. Until that's in the catalog, the region reads as it did. Returns none, and writes
 // nothing, if the region would be all blank.
@@ -224,6 +232,10 @@ pub fn Region.stage(take self, changes: Map<Slot, Patch>) -> Head? {
   claim before io.create_new(created, _) { (old self).is_named(created.display()) }
   claim before io.File.write_at(file, _, _) { (old self).is_named(file.name) }
   claim before io.File.resize(file, _) { (old self).is_named(file.name) }
+
+  // It never changes a file that has a second name, which may be a backup's.
+  claim before io.File.write_at(file, _, _) { has_one_name(file) }
+  claim before io.File.resize(file, _) { has_one_name(file) }
 
   // No write touches a live patch or the live directory, and nor does cutting the file short.
   claim before io.File.write_at(_, at, contents) { (old self).is_vacant(at, at + contents.size) }
