@@ -8,9 +8,6 @@
 - **Who starts the tidying between sessions?** A session does as it ends, and `tidy` does on demand.
 - **Should a stroke have a largest size?** The spec gives none, so there's none. A mistyped corner
   can ask for more memory or disk than the machine has. The map's cells are then left as they were.
-- **Should a hard-linked copy of a map be safe?** It isn't. After `cp -al`, the two share region
-  files, and painting either can destroy the other's patches, which are then reported as damaged.
-  A stroke could first copy any file that has a second name, at the cost of rewriting the region.
 - **Should a failure on a full disk give its space back?** It doesn't, so smaller strokes then fail
   too. `tidy --regions 0` removes the new files. What was added to an existing file stays until
   that region is painted, or there's room to tidy it. Tidying could cut those ends off first.
@@ -32,6 +29,8 @@
 6. **Tidying takes the most wasteful region first.**
 7. **A damaged file is reported,** and never shown to me as if it were my map.
 8. **A map that an earlier build wrote still opens,** with every cell as it was.
+9. **Nothing that I do to one map changes a cell of a copy of it,** even a hard-linked one. No command
+   changes the bytes of a file that has a second name.
 
 ## Other rules that a user would notice
 - A stroke that changes no cell prints `no change`, writes nothing and gets no number.
@@ -47,10 +46,11 @@
 - The end of a session tidies the regions that waste 4,096 bytes or more. `tidy` takes any waste.
 - Tidying 64 regions or more commits them in batches, and needs free space for a whole batch's
   copies. A batch that's cut short is done again next time. `--regions 63` commits one at a time.
-- Tidying also removes the region files that a kill, a failure or an erased region left behind, even
-  with `--regions 0` or a full disk. It leaves other files alone.
+- Tidying also removes the region files that a kill, a failure, an erased region or a linked
+  region's copy left behind, even with `--regions 0` or a full disk. It leaves other files alone.
 - Tidying keeps each region's mode and group, and its owner too if root does the tidying. It stops at
   a region that's write-protected. A newly painted region gets the permissions of any new file.
+- A stroke's copy of a linked region keeps its permissions in the same way, and its waste too.
 - A damaged region fails the commands that read it, and tidying stops when it gets there. Other
   regions can still be shown and painted. There's no repair.
 - While a region's file is missing or cut short, or its directory is damaged, `info` and `tidy` only

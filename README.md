@@ -56,7 +56,9 @@ and then removes the old file. All of this survives a power cut too, provided th
 what was synced, and that a torn write spoils only the bytes that were being written.
 
 To back a map up, copy its whole folder between commands, as `flock -s keep cp -a keep backup` does.
-Don't use hard links (`cp -al`), since region files are changed in place.
+Hard links (`cp -al`) are safe too. A stroke leaves a region file alone if it has a second name, and
+writes into a copy of it, once. To restore a backup, put its whole folder back, never just its
+catalog: tidying removes the region files that the catalog doesn't name.
 
 On a map of 6.4 billion painted cells, a small stroke took 10 ms and a screenful took 5 ms. Tidying
 all of it took 16 s, and flooding all of it took 36 s and 2.3 GB of memory.
@@ -70,6 +72,8 @@ to it and that no other program changes it. What a crash leaves on the disk is o
 - Regions and the catalog are written only while the folder's lock is held. A stroke takes that lock
   once, reads the catalog under it, and still has it at its commit.
 - No write touches a byte of the committed directory or its patches. No two regions share a file.
+- A region file is changed only if it was found to have no second name, or was just created. The
+  copy of a linked file starts with all of its live bytes.
 - After a stroke's writes to a region, its new head leads to each changed patch, and to the same
   patches as before in every other slot. The catalog that's saved has those heads, and the old ones
   for the other regions.
@@ -99,7 +103,8 @@ to it and that no other program changes it. What a crash leaves on the disk is o
 - That a stroke is all there or not at all after a kill, a power cut or a disk error, that one which
   was reported is never lost, and that tidying which is cut short changes no cell. These are
   simulated at the commands' file operations, and test/kill.sh kills the real program.
-- That erasing passes over unpainted regions, and that tidying keeps a region's permissions.
+- That erasing passes over unpainted regions, and that a region's copy keeps its permissions.
+- That hard-linked copies of a map, catalogs included, keep every byte whatever is done to another.
 - That the lock makes commands take turns, and that `show` holds it while it reads.
 - That a map from an earlier build can be shown, painted and tidied. test/maps/ keeps one.
 - The messages and exit codes, and the waste at which a session's end tidies a region.

@@ -5,6 +5,7 @@ import system { FakeDisk }
 import ./catalog
 import ./grid { Area, Point }
 import ./model { Ink, Model }
+import ./region
 import ./store
 import ./stroke { Stroke }
 import ./tidy
@@ -84,4 +85,47 @@ test "whatever is done to one map, its linked copies keep every byte" (steps: St
     for n, files in before { expect n == chosen or files_in(map_folder(n)) == files }
     for n, plain in maps { expect printed(map_folder(n), row) == plain.printed(row) }
   }
+}
+
+// Paints two patches of one region, and backs the map up.
+fn link_two_patches() {
+  catalog.create("a")
+  _ = store.apply("a", :line('#', [at(31, 0), at(32, 0)]))
+  link_copy("a", "b")
+}
+
+test "a linked region is copied once, with its permissions, and the other regions aren't" {
+  link_two_patches()
+  _ = store.apply("a", :line('#', [at(-1, 0)]))
+  file_details.chown("a/region.0.0.0", 7, 8)
+  file_details.chmod("a/region.0.0.0", 0o660)
+
+  for tile in "xyz".bytes { _ = store.apply("a", :line(tile, [at(-1, 0), at(0, 0)])) }
+  expect io.list_names("a") == ["catalog", "region.-1.0.0", "region.0.0.0", "region.0.0.1"]
+  copied = try file_details.metadata("a/region.0.0.1", follow: true)
+  expect (copied.mode, copied.user, copied.group) == (0o660, 7, 8)
+}
+
+test "a linked region that's write-protected can't be painted" {
+  link_two_patches()
+  file_details.chmod("a/region.0.0.0", 0o444)
+  expect store.apply("a", :line('x', [at(0, 0)])) fails io.Error { reason: :denied, .. }
+  expect files_in("a") == files_in("b")
+}
+
+test "the copy passes over a leftover that's in its way, which may be linked too" {
+  link_two_patches()
+  io.save("b/region.0.0.1", "left over")
+  file_details.make_hard_link("b/region.0.0.1", "a/region.0.0.1")
+  backup = files_in("b")
+  expect store.apply("a", :line('x', [at(30, 0)])) == :landed(2, 1, 1)
+  expect printed("a", Area.between(at(30, 0), at(32, 0))) == "x##\n" and files_in("b") == backup
+}
+
+test "a damaged patch doesn't stop a stroke beside it, and is still damaged in the copy" {
+  link_two_patches()
+  io.open_to_write("a/region.0.0.0").write_at(0, "?")
+  expect store.apply("a", :line('x', [at(33, 0)])) == :landed(2, 1, 1)
+  expect printed("a", Area.between(at(32, 0), at(33, 0))) == "#x\n"
+  expect printed("a", Area.between(at(31, 0), at(31, 0))) fails region.Damaged { .. }
 }

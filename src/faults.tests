@@ -1,4 +1,6 @@
 // Kills, power cuts, failing disks and races, for the real main on a simulated machine.
+import file_details
+import io
 import tasks
 import server/scenarios {
   check_all_or_nothing, check_concurrent, main_host, power_loss, run_command,
@@ -27,6 +29,33 @@ test "whatever fails, a stroke that starts a new region lands whole" with scenar
   with_used_map(() => check_all_or_nothing("map paint = -1,0 512,0", reads: [
     "map show -1,0 512,0",
   ]))
+}
+
+// Does what `cp -al map backup` does.
+fn link_backup() {
+  main_host().run_function(() => {
+    io.make_folders("backup")
+    for name in io.list_names("map") { file_details.make_hard_link("map/{name}", "backup/{name}") }
+    io.sync("backup")
+  })
+}
+
+const show_backup = "backup show -6,-4 6,4"
+
+test "whatever fails, a stroke over linked regions lands whole, and not in the backup"
+    with scenarios {
+  with_used_map(() => {
+    link_backup()
+    check_all_or_nothing("map paint x -1,0 0,0", reads: [show, show_backup])
+  })
+}
+
+test "a map and its linked backup can be changed at once" with scenarios {
+  other = each("backup paint o 0,0", "backup tidy")
+  with_used_map(() => {
+    link_backup()
+    check_concurrent("map paint x -1,0 0,0", other, reads: [show, show_backup])
+  })
 }
 
 test "a stroke that exits with 3 has changed nothing, unless it says that it may have landed"

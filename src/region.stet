@@ -20,7 +20,7 @@ Directory is Bytes { is_saved = true }
 
 // What the catalog knows of a region.
 pub data Head {
-  generation: Size,  // This is part of the file's name, and goes up when the region is tidied.
+  generation: Size,  // This is part of the file's name, and goes up when the file is copied.
   directory: Blob,
   live_bytes: Size,  // The directory and its patches. The rest of the file is waste.
 }
@@ -227,11 +227,21 @@ spec fn has_one_name(file: io.File) -> Bool {
 // Writes the changed patches and a new directory into vacant space, and returns the head that would
 // commit them. Until that's in the catalog, the region reads as it did. Returns none, and writes
 // nothing, if the region would be all blank.
+//
+// A file that has a second name is left alone, even if it's only a leftover here, since it may be
+// live in a copy of the map. The changes then go into a copy of the file.
 pub fn Region.stage(take self, changes: Map<Slot, Patch>) -> Head? {
-  // It changes no file but its own.
-  claim before io.create_new(created, _) { (old self).is_named(created.display()) }
-  claim before io.File.write_at(file, _, _) { (old self).is_named(file.name) }
-  claim before io.File.resize(file, _) { (old self).is_named(file.name) }
+  // It changes no file but its own, or a copy that it makes in a later generation.
+  claim before io.create_new(created, _) {
+    any generation: Size {
+      generation >= old @generation and created == path(old @folder, old @id, generation)
+    }
+  }
+
+  claim before io.File.write_at(file, _, _) { (old self).is_named(file.name) or is_copy(file.name) }
+  claim before io.File.resize(file, _) { (old self).is_named(file.name) or is_copy(file.name) }
+  claim before Region.copy_file(_, original) { (old self).is_named(original.name) }
+  claim never uses io.File.add except [Region.copy_file]
 
   // It never changes a file that has a second name, which may be a backup's.
   claim before io.File.write_at(file, _, _) { has_one_name(file) }
@@ -252,7 +262,12 @@ pub fn Region.stage(take self, changes: Map<Slot, Patch>) -> Head? {
   }
 
   // Afterward, the new head leads to each changed patch, and to what the old head does elsewhere.
-  claim if succeeds and result is some(head) { head.generation == old @generation }
+  claim if succeeds and result is some(head) {
+    every io.File.write_at(file, _, _) returned _ {
+      file.name == path(old @folder, old @id, head.generation).display()
+    }
+  }
+
   claim every file: List<u8> {
     if succeeds and has_all_writes(file) {
       every slot, patch in changes { stores(file, result, slot, patch) }
@@ -288,6 +303,7 @@ pub fn Region.stage(take self, changes: Map<Slot, Patch>) -> Head? {
     files.read,
     io.create_new,
     io.open_to_write,
+    io.File.add,
     io.File.resize,
     io.File.write_at,
     io.File.sync,
@@ -304,7 +320,9 @@ pub fn Region.stage(take self, changes: Map<Slot, Patch>) -> Head? {
   }
 
   var space = @vacant_space()
-  file = io.open_to_write(path(@folder, @id, @generation), create: @file is none)
+  var file = io.open_to_write(path(@folder, @id, @generation), create: @file is none)
+  var generation = @generation
+  if file_details.metadata_of(file).links > 1 { (file, generation) = @copy_file(file) }
 
   // If an earlier run's sync failed, the blocks that it added may lose whatever is written to them
   // until they've been cut off.
@@ -336,7 +354,40 @@ pub fn Region.stage(take self, changes: Map<Slot, Patch>) -> Head? {
   patch_bytes = patches.values().sum(blob => blob.extent.size)
   directory = write_blob(file, edit space, bytes.encode(Directory { patches }))
   file.sync()
-  Head { generation: @generation, directory, live_bytes: patch_bytes + directory.extent.size }
+  Head { generation, directory, live_bytes: patch_bytes + directory.extent.size }
+}
+
+// Copies the live part of the region's file to the first later generation that has no file, with
+// the same permissions. The bytes aren't unpacked, so a damaged patch doesn't stop it.
+fn Region.copy_file(self, original: io.File) -> (io.File, Size) {
+  // The copy starts with every live patch and the directory, each in its old place.
+  claim io.File.add.calls.size <= 1
+  claim before io.File.add(file, _) { has_one_name(file) }
+  claim every saved: List<u8> {
+    if succeeds and io.holds(original.name, saved) {
+      any io.File.add(file, copied) returned _ {
+        file.name == result.0.name
+          and saved.starts_with(copied)
+          and every to: Int { @is_vacant(copied.size, to) }
+      }
+    }
+  }
+
+  // Its name is synced, as it is for any new file.
+  claim before io.open_to_write(_, create, durable) { create and durable }
+
+  live = original.read_exact(0, @vacant_space().end) else fail Damaged { file: original.name }
+  var generation: Size = @generation + 1
+  while io.exists(path(@folder, @id, generation)) { generation += 1 }
+
+  _ = io.create_new(path(@folder, @id, generation), replacing: path(@folder, @id, @generation))
+  file = io.open_to_write(path(@folder, @id, generation))
+  file.add(live)
+  (file, generation)
+}
+
+spec fn is_copy(name: Str) -> Bool {
+  any Region.copy_file(_, _) returned copied { copied.0.name == name }
 }
 
 fn write_blob(file: io.File, edit space: Space, contents: [u8]) -> Blob {

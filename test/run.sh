@@ -25,6 +25,15 @@ expect_exit 0 "$PROGRAM" keep fill '~' 0,0
 expect_exit 0 "$PROGRAM" "$PWD/keep/" show -2,-1 2,1
 printf '#####\n#~~~#\n#####\n' | diff - out
 
+cp -al keep backup
+cksum backup/* > before
+for tile in x y z; do
+  expect_exit 0 "$PROGRAM" keep paint $tile 0,0
+  expect_text out ': 1 patch in 1 region'
+done
+expect_exit 0 "$PROGRAM" keep tidy
+cksum backup/* | diff before -
+
 expect_exit 1 "$PROGRAM" keep fill '~' 9,9
 expect_text err "isn't enclosed"
 
