@@ -165,6 +165,24 @@ test "a refused command says why, and changes nothing" with scenarios {
   })
 }
 
+test "a stroke that's too large is refused, and uses no stroke number" with scenarios {
+  strokes = [
+    "paint x 0,0 2097152,0",
+    "paint x 0,0 100000000000,0",
+    "block x 0,0 10000000,10000000",
+    "room 0,0 100000000000,100000000000 --floor blank",
+  ]
+  with_new_map(() => {
+    for stroke in strokes {
+      expect run_command("map {stroke}")
+        == refusal(1, "that stroke is too large: it may paint in at most 4,096 regions")
+    }
+
+    expect output("paint o 1,1") == "stroke 1: 1 patch in 1 region\n"
+    expect output("show 0,0 1,1") == "  \n o\n"
+  })
+}
+
 test "a damaged or missing file is reported, and isn't printed or painted over" with scenarios {
   with_new_map(() => {
     _ = output("paint x -1,0 0,0")
