@@ -2,9 +2,11 @@
 // that it touches, so a stroke can be laid out whole and then saved one region at a time.
 import ./grid { Area, PatchId, Point, RegionId, Slot, offset, patch_side }
 import ./patch { Mask, no_cells }
-import ./tiles { Tile }
+import ./tiles { Tile, blank }
 
 pub type Coat { pub readonly tile: Tile, pub readonly masks: Map<RegionId, Map<Slot, Mask>> }
+  // Only an eraser ever grows past 4,096 regions, even while it's being laid out.
+  claim @tile == blank or @masks.size <= 4096
 
 pub fn Coat.new(tile: Tile) -> Coat { Coat { tile, masks: Map() } }
 
