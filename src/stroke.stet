@@ -3,6 +3,7 @@ import ./coat { Coat }
 import ./flood { flood }
 import ./grid { Area, PatchId, Point, RegionId, Span }
 import ./patch { Patch }
+import ./segment
 import ./tiles { Tile, blank }
 
 pub type Stroke =
@@ -36,9 +37,8 @@ fn parts_to_cover(tile: Tile, area: Area, painted_regions: [RegionId]) -> List<A
 
 fn line(tile: Tile, points: [Point], painted_regions: [RegionId]) -> Coat {
   var coat = Coat(tile)
-  for at, from in points {
-    to = points.get(at + 1) else from
-    coat.add_line(from, to, parts_to_cover(tile, Area.between(from, to), painted_regions))
+  for piece in segment.through(points) {
+    coat.add_segment(piece, parts_to_cover(tile, piece.bounds(), painted_regions))
   }
 
   coat
