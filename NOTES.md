@@ -6,8 +6,8 @@
 - **Is the most wasteful region the one with the most wasted bytes, or the largest share?** We go by
   bytes, since that's what tidying gives back.
 - **Who starts the tidying between sessions?** A session does as it ends, and `tidy` does on demand.
-- **Should a stroke have a largest size?** The spec gives none, so there's none. A mistyped corner
-  can ask for more memory or disk than the machine has. The map's cells are then left as they were.
+- **Is a fill too large if its ground already has the tile?** The limit holds "whether or not those
+  cells already hold it", so over 4,096 regions it's refused. A smaller one prints `no change`.
 - **Should a failure on a full disk give its space back?** It doesn't, so smaller strokes then fail
   too. `tidy --regions 0` removes the new files. What was added to an existing file stays until
   that region is painted, or there's room to tidy it. Tidying could cut those ends off first.
@@ -37,6 +37,10 @@
 - A rectangle includes both corners, in either order. A room's wall is its outermost cells, and a
   room replaces whatever was under it.
 - A blank block, floor, wall or line can be any size, since it passes over unpainted regions.
+- A stroke that's too large changes nothing and gets no number. A line, block or room is refused
+  within a second, without waiting for another command. The exception is a line with thousands of
+  pieces, each a million cells long, that only just passes the limit between two of its points.
+- A fill that's both open and too large may get either refusal.
 - A line has the same cells whichever end it's drawn from. A fill doesn't go diagonally, so a slanted
   line holds it.
 - `show` prints a space for each blank cell, even at the end of a row.

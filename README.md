@@ -40,6 +40,10 @@ A tile is one printable ASCII character, or `blank` to erase. X and Y are any 64
 grows downward. The exit code is 1 if a command was refused, 2 if it was mistyped, and 3 if a file
 was damaged or couldn't be read or written.
 
+A stroke may paint in at most 4,096 regions, which are 512 cells on a side. A larger one is refused,
+even if its cells already hold the tile. A line counts just the regions that it passes through, and
+a room with a blank floor just those under its wall. Erasing has no limit.
+
 ## How it's saved
 
 A *patch* is 32 by 32 cells, packed into 9 to 1,024 bytes. A *region* is 16 by 16 patches, in a file
@@ -61,7 +65,7 @@ writes into a copy of it, once. To restore a backup, put its whole folder back, 
 catalog: tidying removes the region files that the catalog doesn't name.
 
 On a map of 6.4 billion painted cells, a small stroke took 10 ms and a screenful took 5 ms. Tidying
-all of it took 16 s, and flooding all of it took 36 s and 2.3 GB of memory.
+all of it took 16 s. The largest block takes 5 s and 190 MB of memory.
 
 ## What's proved
 
@@ -80,6 +84,7 @@ to it and that no other program changes it. What a crash leaves on the disk is o
 - A stroke commits at most once, and only after its changes to every region have been written and
   synced. It counts as landed only if that commit succeeded. Working out the changes is only tested.
 - A stroke rewrites no patch that's the same as the saved one.
+- No line, block, wall, floor or fill is laid out in more than 4,096 regions, unless it's blank.
 
 **Tidying**
 - A region's copy has the same patch in every slot as the committed file has, so no cell changes.
@@ -103,6 +108,8 @@ to it and that no other program changes it. What a crash leaves on the disk is o
 - That a stroke is all there or not at all after a kill, a power cut or a disk error, that one which
   was reported is never lost, and that tidying which is cut short changes no cell. These are
   simulated at the commands' file operations, and test/kill.sh kills the real program.
+- That just the strokes that are too large are refused, with a room's wall and floor counted
+  together, and that it's quick.
 - That erasing passes over unpainted regions, and that a region's copy keeps its permissions.
 - That hard-linked copies of a map, catalogs included, keep every byte whatever is done to another.
 - That the lock makes commands take turns, and that `show` holds it while it reads.

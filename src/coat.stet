@@ -1,5 +1,6 @@
 // A coat of paint: one tile, and the cells that get it. It takes a bit for each cell of the patches
 // that it touches, so a stroke can be laid out whole and then saved one region at a time.
+import ./footprint { TooLarge, max_regions }
 import ./grid { Area, PatchId, RegionId, Slot, offset, patch_side }
 import ./patch { Mask, no_cells }
 import ./segment { Segment }
@@ -15,7 +16,11 @@ pub fn Coat.mask(self, id: PatchId) -> Mask {
   @masks.get(id.region())?.get(id.slot()) else no_cells
 }
 
-fn Coat.mask_to_edit(edit self, id: PatchId) -> edit Mask {
+fn Coat.mask_to_edit(edit self, id: PatchId) -> edit Mask fails TooLarge {
+  if @masks.size == max_regions and @tile != blank and not @masks.has(id.region()) {
+    fail TooLarge {}
+  }
+
   @masks.get_or_insert(id.region(), Map()).get_or_insert(id.slot(), no_cells)
 }
 

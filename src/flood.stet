@@ -1,8 +1,9 @@
 // Flood fill. It spreads through a patch a row of bits at a time, and reads each patch only once.
 import ./coat { Coat }
+import ./footprint { max_regions }
 import ./grid { Offset, PatchId, Point, RegionId, Span, offset, patch_side }
 import ./patch { Mask, Patch, no_cells }
-import ./tiles { Tile }
+import ./tiles { Tile, blank }
 
 const far_edge = patch_side - 1
 
@@ -25,7 +26,9 @@ pub fn flood<E>(
 ) -> Coat {
   var coat = Coat(tile)
   target = read_patch(start.patch()).tile_at(offset(start.x), offset(start.y))
-  if target == tile { return coat }
+
+  // Filling a tile with itself changes nothing, but on a large map it may still be too large.
+  if target == tile and (tile == blank or painted_regions.size <= max_regions) { return coat }
 
   horizon = Horizon.around(painted_regions)
   var unreached_by_patch = Map<PatchId, Mask>()

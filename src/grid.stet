@@ -65,6 +65,12 @@ pub fn Span.patches(self) -> Span {
   Span { first: patch_index(@first), last: patch_index(@last) }
 }
 
+// The columns or rows of regions that these cells fall in.
+pub fn Span.regions(self) -> Span {
+  Span { first, last } = @patches()
+  Span { first: first.floor_div(region_side), last: last.floor_div(region_side) }
+}
+
 // The first and last offsets that these cells cover, in one of their `patches`.
 pub fn Span.offsets_in(self, patch: Int) -> (Offset, Offset) {
   require @patches().has(patch)
@@ -84,7 +90,7 @@ pub fn Span.inside(self) -> Span? {
 }
 
 // Those of these cells that are in one column or row of regions.
-fn Span.part_in(self, region: Int) -> Span {
+pub fn Span.part_in(self, region: Int) -> Span {
   start = region * region_side * patch_side
   Span { first: max(@first, start), last: min(@last, start + (region_side * patch_side - 1)) }
 }

@@ -4,6 +4,7 @@ import io
 import ./catalog { FolderError }
 import ./command { Command }
 import ./flood { NotEnclosed }
+import ./footprint { TooLarge }
 import ./grid { Area }
 import ./region
 import ./store
@@ -89,7 +90,7 @@ fn play_line(folder: Path, line: Str, prefix: LogLine) -> u8 {
 // Runs a command, reports any failure after `prefix`, and returns the exit code.
 fn attempt(folder: Path, command: Command, prefix: LogLine) -> u8 {
   run(folder, command) catch e {
-    is_refusal = e is NotEnclosed(_) | FolderError(_) | AlreadyPlaying(_)
+    is_refusal = e is NotEnclosed(_) | TooLarge(_) | FolderError(_) | AlreadyPlaying(_)
     return io.report(if is_refusal { refused } else { file_failed }, "{prefix}: {e}")
   }
 

@@ -1,4 +1,4 @@
-// A slow, plain map to compare the real one with. It knows nothing of patches or regions, and
+// A slow, plain map to compare the real one with. It doesn't keep patches or regions, and
 // shares only its types with the program.
 import ./grid { Area, Point, Span }
 import ./stroke { Stroke }
@@ -114,4 +114,11 @@ pub fn Sketch.stroke(self) -> Stroke {
     :room(edge, inside, a, b) => :room(edge.tile, inside.tile, area(a, b))
     :fill(ink, a) => :fill(ink.tile, a.point())
   }
+}
+
+// The regions in which a line, a block or a room puts a tile other than blank.
+pub fn painted_regions(stroke: Stroke) -> Set<(Int, Int)> {
+  var model = Model {}
+  _ = model.apply(stroke)
+  Set.of(model.cells.map((point, _) => (point.x.floor_div(512), point.y.floor_div(512))))
 }

@@ -1,5 +1,5 @@
-// A straight piece of a line. It has one cell at each step along its longer axis: the one nearest to
-// the true line. A tie goes to the larger coordinate, so the cells are the same from either end.
+// A straight piece of a line. It has one cell at each step along its longer axis: the one nearest
+// to the true line. A tie goes to the larger coordinate, so the cells are the same from either end.
 import ./grid { Area, Point, Span }
 
 pub data Segment { from: Point, to: Point }
@@ -12,6 +12,8 @@ pub fn through(points: [Point]) -> List<Segment> {
 }
 
 pub fn Segment.bounds(self) -> Area { Area.between(@from, @to) }
+
+pub fn Segment.length(self) -> i128 { max(@across().abs(), @down().abs()) }
 
 // An area's columns or rows, whichever this steps along.
 pub fn Segment.steps_in(self, area: Area) -> Span {

@@ -47,6 +47,7 @@ pub fn apply(folder: Path, stroke: Stroke) -> Outcome {
     }
   }
 
+  _ = stroke.footprint()  // A stroke that's too large is refused without waiting for a turn.
   var turn = catalog.begin_writing(folder)
   coats = lay_out(turn.folder, turn.catalog, stroke)
   var patch_count = 0, region_count = 0

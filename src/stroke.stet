@@ -1,6 +1,7 @@
 // The things that a player can do to the map, and the cells that each of them paints.
 import ./coat { Coat }
 import ./flood { flood }
+import ./footprint { Footprint }
 import ./grid { Area, PatchId, Point, RegionId, Span }
 import ./patch { Patch }
 import ./segment
@@ -11,6 +12,22 @@ pub type Stroke =
   | block(tile: Tile, area: Area)
   | room(wall: Tile, floor: Tile, area: Area)
   | fill(tile: Tile, start: Point)
+
+// Fails if the stroke is too large. A fill's size depends on the map, so it's left to its coat.
+pub fn Stroke.footprint(self) -> Footprint {
+  var footprint = Footprint()
+  match self {
+    :line(tile, points) => if tile != blank { footprint.add_line(points) }
+    :block(tile, area) => if tile != blank { footprint.add_area(area) }
+    :room(wall, floor, area) => for (tile, parts) in [(floor, inside(area)), (wall, sides(area))] {
+      if tile == blank { continue }
+      for part in parts { footprint.add_area(part) }
+    }
+    :fill(_, _) => {}
+  }
+
+  footprint
+}
 
 // The stroke's coats, which don't overlap. Only a fill reads the map's cells.
 // Everything outside `painted_regions` has to be blank.

@@ -1,5 +1,6 @@
 import random
 import ./flood { NotEnclosed }
+import ./footprint { TooLarge }
 import ./model { Model, Sketches }
 
 // A map in memory.
@@ -115,4 +116,24 @@ test "a fill stops at the last cells that a number can name" {
   sheet.apply(:block('.', Area.between(at(first, first), at(first + 2, first + 2))))
   sheet.apply(:fill('~', at(first, first)))
   expect sheet.as_model().cells.values() == "~~~~~~~~~".bytes
+}
+
+// How many regions a fill covers, if it starts on a stripe of dots that's this many regions long.
+fn regions_filled(tile: Tile, length: Int) -> Int {
+  var dotted = Patch.blank()
+  dotted.paint([u32.max_value(); 32], '.')
+  painted = List.filled_by(length, x => RegionId { x, y: 0 })
+  coats = Stroke.fill(tile, at(0, 0)).coats(painted, id => {
+    if id.y == 0 and 0 <= id.x < length * 16 { copy dotted } else { Patch.blank() }
+  })
+
+  coats[0].masks.size
+}
+
+test "a fill may paint in 4,096 regions, and erase in more" {
+  expect regions_filled('~', 4096) == 4096 and regions_filled(' ', 4097) == 4097
+}
+
+test "a fill of more regions is refused, even if they already hold its tile" {
+  expect regions_filled(each('~', '.'), 4097) fails TooLarge {}
 }

@@ -1,0 +1,32 @@
+#!/bin/sh
+# The largest strokes that may land, and how soon larger ones are refused.
+set -eu
+
+expect_equal() {
+  [ "$1" = "$2" ] || { echo "expected '$2', but got '$1'"; exit 1; }
+}
+
+# It gets a second of processor time, which a busy machine doesn't use up.
+expect_too_large() {
+  code=0
+  (ulimit -t 1; exec "$PROGRAM" map "$@") 2> err || code=$?
+  expect_equal "$code $(cat err)" \
+    '1 campaign: that stroke is too large: it may paint in at most 4,096 regions'
+}
+
+"$PROGRAM" map new
+expect_equal "$("$PROGRAM" map paint x 0,3 2097151,3)" 'stroke 1: 65,536 patches in 4,096 regions'
+
+low=-9223372036854775808
+high=9223372036854775807
+back_and_forth=$(seq 0 9999 | awk '{ print $1 % 2 * 2097151 "," $1 % 511 }')
+expect_too_large paint x $low,$high $high,0
+expect_too_large paint x $back_and_forth 2097151,512
+expect_too_large paint x $back_and_forth 0,100000000000
+expect_too_large block x $low,$low $high,$high
+expect_too_large room $low,$low $high,$high --floor blank
+
+expect_equal "$("$PROGRAM" map block x 0,0 32767,32767)" \
+  'stroke 2: 1,048,576 patches in 4,096 regions'
+expect_equal "$("$PROGRAM" map block blank $low,$low $high,$high)" \
+  'stroke 3: 1,113,088 patches in 8,128 regions'
