@@ -227,6 +227,23 @@ test "info and tidy report a damaged directory" with scenarios {
   })
 }
 
+test "erasing all of a lost region gives it up, and the game goes on" with scenarios {
+  with_new_map(() => {
+    for command in ["room 0,0 4,2", "room 600,0 604,2"] { _ = output(command) }
+    write_file("map/region.0.0.0", "junk")
+
+    partly = run_command("map block blank 0,0 511,510")
+    expect output("block blank -5,-5 600,511") == "stroke 3: 257 patches in 2 regions\n"
+    expect partly == refusal(3, `"map/region.0.0.0" is damaged; the lost ground is 0,0 511,511`)
+
+    expect output("show 0,0 4,0") == "     \n"
+    expect output("show 599,0 604,2") == "  ####\n  ...#\n  ####\n"
+    expect output("paint x 0,0") == "stroke 4: 1 patch in 1 region\n"
+    expect output("tidy").starts_with("tidied region 1,0, ")
+    expect output("info").starts_with("4 strokes, 2 regions\n")
+  })
+}
+
 test "a reader that goes away ends the tool with 141" with scenarios {
   with_new_map(() => {
     process = start_command("map show 0,0 9,9")
