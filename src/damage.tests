@@ -1,0 +1,151 @@
+// Each way to lose ground, and the strokes that may or may not give it up.
+import arrays
+import server/scenarios { main_host, read_file_bytes, remove_file, run_command, write_file }
+import ./grid { Area, Point }
+import ./main
+import ./model { Model }
+
+fn at(x: Int, y: Int) -> Point { Point { x, y } }
+
+fn corners(area: Area) -> Text {
+  "{area.columns.first},{area.rows.first} {area.columns.last},{area.rows.last}"
+}
+
+fn output(command: Str) -> Text {
+  result = run_command("map {command}")
+  expect result.stderr == "" and result.exit_code == 0
+  result.stdout
+}
+
+fn expect_report(command: Str, lost: Area) {
+  result = run_command("map {command}")
+  expect result.exit_code == 3 and result.stdout == ""
+  expect result.stderr.ends_with("; the lost ground is {corners(lost)}\n")
+}
+
+// The region to damage.
+type Side = Int where -1 <= it <= 0
+data Site { x: Side, y: Side }
+
+fn Site.cell(self, x: Int, y: Int) -> Point { at(@x * 512 + x, @y * 512 + y) }
+
+fn Site.file(self) -> Text { "map/region.{@x}.{@y}.0" }
+
+fn Site.saved(self) -> List<u8> { read_file_bytes(@file()) else panic("it has been painted") }
+
+fn Site.view(self) -> Area { Area.between(@cell(-1, 0), @cell(63, 31)) }
+
+// Paints its first two patches, and a cell of the region to its west. The order leaves the
+// directory at the start of its file, and the second patch at the end.
+fn with_painted(site: Site, scene: fn(Model)) {
+  scenarios.run(main.main, autostart: false, () => {
+    _ = output("new")
+    var plain = Model {}
+    for (tile, from, to) in [
+      ("a", site.cell(-1, 0), site.cell(31, 0)),
+      ("b", site.cell(-1, 0), site.cell(31, 0)),
+      ("c", site.cell(32, 0), site.cell(63, 31)),
+    ] {
+      _ = output("paint {tile} {from} {to}")
+      expect plain.apply(:line(tile[0], [from, to]))
+    }
+
+    scene(plain)
+  })
+}
+
+type Harm = removed | overwritten | cut_short | bad_directory | bad_patch
+
+// Returns the lost ground.
+fn Site.damage(self, harm: Harm) -> Area {
+  saved = @saved()
+  last = saved.size - 1
+  match harm {
+    :removed => remove_file(@file())
+    :overwritten => write_file(@file(), "junk")
+    :cut_short => write_file(@file(), saved[..last])
+    :bad_directory => write_file(@file(), concat([[saved[0] ^ 1], saved[1..]]))
+    :bad_patch => write_file(@file(), concat([saved[..last], [saved[last] ^ 1]]))
+  }
+
+  if harm is :bad_patch { return Area.between(@cell(32, 0), @cell(63, 31)) }
+  Area.between(@cell(0, 0), @cell(511, 511))
+}
+
+// How far a stroke reaches past one side of the lost ground.
+table Margin | cells: Int {
+  exact      | 0
+  over       | 1
+  far        | 40
+}
+
+// Left, top, right and bottom.
+fn widened(area: Area, margins: [Int; 4]) -> Area {
+  Area.between(
+    at(area.columns.first - margins[0], area.rows.first - margins[1]),
+    at(area.columns.last + margins[2], area.rows.last + margins[3]),
+  )
+}
+
+fn is_in(area: Area, cell: Point) -> Bool { area.columns.has(cell.x) and area.rows.has(cell.y) }
+
+test "a blank block over all of the lost ground erases it, and the map is healthy again" (
+  site: Site,
+  harm: Harm,
+  margins: [Margin; 4],
+) with scenarios {
+  with_painted(site, before => {
+    lost = site.damage(harm)
+    block = widened(lost, arrays.map(margins, margin => margin.cells))
+    var plain = copy before
+    plain.cells.retain((cell, _) => not is_in(block, cell))
+    others = before.cells.keys().filter(cell => is_in(block, cell) and not is_in(lost, cell))
+    patches = Set.of(others.map(cell => cell.patch())).size
+      + if harm is :bad_patch { 1 } else { 256 }
+    regions = if is_in(block, site.cell(-1, 0)) { "2 regions" } else { "1 region" }
+
+    expect output("block blank {corners(block)}")
+      == "stroke 4: {patches.with_noun("patch", "patches")} in {regions}\n"
+    expect output("show {corners(site.view())}") == plain.printed(site.view())
+
+    plain.set(site.cell(40, 0), 'x')
+    for command in ["paint x {site.cell(40, 0)}", "info", "tidy", "play"] { _ = output(command) }
+    expect output("show {corners(site.view())}") == plain.printed(site.view())
+  })
+}
+
+type Edge = Int where 0 <= it < 4
+
+test "any other stroke that meets lost ground names it, and changes no cell" (
+  site: Site,
+  harm: Harm,
+  margin: Margin,
+  short_edge: Edge,
+) with scenarios {
+  with_painted(site, plain => {
+    saved = site.saved()
+    lost = site.damage(harm)
+    var margins = [margin.cells; 4]
+    all = corners(widened(lost, margins))
+    margins[short_edge] = -1
+    corner = at(lost.columns.first, lost.rows.first)
+    for command in [
+      "block blank {corners(widened(lost, margins))}",
+      "block x {all}",
+      "room {all} --wall blank --floor blank",
+      "paint blank {site.cell(-1, 0)} {corner}",
+      "paint x {corner}",
+      "fill blank {corner}",
+      "show {corners(lost)}",
+      "tidy",
+    ] {
+      expect_report(command, lost)
+    }
+
+    if harm is not :bad_patch { expect_report(each("info", "play"), lost) }
+
+    write_file(site.file(), saved)
+    expect output("show {corners(site.view())}") == plain.printed(site.view())
+    expect output("info").starts_with("3 strokes")
+  })
+}
