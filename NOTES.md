@@ -11,8 +11,6 @@
 - **Should a failure on a full disk give its space back?** It doesn't, so smaller strokes then fail
   too. `tidy --regions 0` removes the new files. What was added to an existing file stays until
   that region is painted, or there's room to tidy it. Tidying could cut those ends off first.
-- **Should there be a way past a damaged region?** There's none. It can't even be erased, and it
-  holds up tidying for good. Tidying could skip it, or a command could drop its lost patches.
 - **Should a script's last line count if it has no newline?** It does, as some editors save files
   that way. So if a pipe's writer dies within `block . 0,0 10,15`, a smaller block may be painted.
 - **Should tidying set unknown region files aside?** It removes them. If someone restores just an
@@ -31,6 +29,8 @@
 8. **A map that an earlier build wrote still opens,** with every cell as it was.
 9. **Nothing that I do to one map changes a cell of a copy of it,** even a hard-linked one. No command
    changes the bytes of a file that has a second name.
+10. **A stroke that's refused or meets damage changes no cell,** and damaged ground is given up only
+    when I erase all of it.
 
 ## Other rules that a user would notice
 - A stroke that changes no cell prints `no change`, writes nothing and gets no number.
@@ -56,7 +56,11 @@
   a region that's write-protected. A newly painted region gets the permissions of any new file.
 - A stroke's copy of a linked region keeps its permissions in the same way, and its waste too.
 - A damaged region fails the commands that read it, and tidying stops when it gets there. Other
-  regions can still be shown and painted. There's no repair.
+  regions can still be shown and painted. A report names just the first lost ground that was met.
+- A lost patch that's given up counts as 1 changed patch, and a lost region as 256. A blank room, line
+  or fill gives nothing up, and nor does a block that meets another failure, such as a denial.
+- No stroke can build on a file that's cut short, but `show` still prints the patches that it has kept.
+- A damaged catalog has no ground to give up. Only a backup mends it.
 - While a region's file is missing or cut short, or its directory is damaged, `info` and `tidy` only
   report that. `info` doesn't read the patches, so it misses damage inside one.
 - A command waits while another is changing the map. A session that's idle holds nobody up.

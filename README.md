@@ -44,6 +44,20 @@ A stroke may paint in at most 4,096 regions, which are 512 cells on a side. A la
 even if its cells already hold the tile. A line counts just the regions that it passes through, and
 a room with a blank floor just those under its wall. Erasing has no limit.
 
+## Getting past damage
+
+A report of a damaged or missing region file gives the corners of the ground that's lost. That's the
+whole region if its file is missing or cut short, or its directory is damaged, and otherwise one
+patch. If you have no backup, give that ground up with a `block blank` that covers all of it.
+
+    $ campaign keep info
+    campaign: "keep/region.0.0.0" is damaged; the lost ground is 0,0 511,511
+    $ campaign keep block blank 0,0 511,511
+    stroke 5: 256 patches in 1 region
+
+It can then be shown, painted and tidied again. Any other stroke that meets it exits with 3, and
+changes no cell.
+
 ## How it's saved
 
 A *patch* is 32 by 32 cells, packed into 9 to 1,024 bytes. A *region* is 16 by 16 patches, in a file
@@ -81,9 +95,12 @@ to it and that no other program changes it. What a crash leaves on the disk is o
 - After a stroke's writes to a region, its new head leads to each changed patch, and to the same
   patches as before in every other slot. The catalog that's saved has those heads, and the old ones
   for the other regions.
-- A stroke commits at most once, and only after its changes to every region have been written and
-  synced. It counts as landed only if that commit succeeded. Working out the changes is only tested.
+- A stroke commits at most once, and only after its changes to every region that it doesn't give up
+  have been written and synced. It counts as landed only if that commit succeeded. Working out the changes is only tested.
 - A stroke rewrites no patch that's the same as the saved one.
+- A stroke gets past a region or a patch that it can't read only if that was reported as damaged, and
+  the stroke is a blank block over every cell of it. Telling damage from other failures, and that
+  such a block does land, are only tested.
 - No line, block, wall, floor or fill is laid out in more than 4,096 regions, unless it's blank.
 
 **Tidying**
@@ -114,6 +131,6 @@ to it and that no other program changes it. What a crash leaves on the disk is o
 - That hard-linked copies of a map, catalogs included, keep every byte whatever is done to another.
 - That the lock makes commands take turns, and that `show` holds it while it reads.
 - That a map from an earlier build can be shown, painted and tidied. test/maps/ keeps one.
-- The messages and exit codes, and the waste at which a session's end tidies a region.
+- The messages and exit codes, the corners in a report of damage, and the waste at which a session's end tidies a region.
 - Damage is caught at run time, by a checksum on each patch, directory and catalog that's read.
-  `info` and `tidy` also check that each region's file is long enough.
+  `info`, `tidy` and strokes also check that each region's file that they open is long enough.

@@ -8,7 +8,7 @@ import file_trees
 import io
 import ./grid { RegionId, Slot }
 import ./patch { Patch }
-import ./region { Damaged, Head, Region }
+import ./region { Head, Region }
 
 const signature = "campaign map\n"
 
@@ -32,6 +32,12 @@ pub FolderError is Shown {
       :not_empty => "a new map needs an empty folder"
     }
   }
+}
+
+pub data DamagedCatalog { file: Text }
+
+pub DamagedCatalog is Shown {
+  fn text(self) -> LogLine { "{@file} is damaged" }
 }
 
 // The disk failed at the very point of committing, so either catalog may be the live one.
@@ -136,6 +142,17 @@ pub fn WritingTurn.stage(edit self, take region: Region, changes: Map<Slot, Patc
   @draft.set_head(id, region.stage(changes))
 }
 
+// Makes a region blank in the draft, without reading it. Its file becomes a leftover.
+pub fn WritingTurn.give_up(edit self, id: RegionId) {
+  claim @folder == old @folder and identical(@catalog, old @catalog)
+  claim not @draft.regions.has(id)
+  claim every other: RegionId {
+    other == id or @draft.regions.get(other) == (old @draft).regions.get(other)
+  }
+
+  @draft.set_head(id, none)
+}
+
 pub fn WritingTurn.count_stroke(edit self) {
   claim identical(@draft, Catalog { ..old @draft, strokes: old @draft.strokes + 1 })
 
@@ -174,7 +191,7 @@ fn take_turn(folder: Path, is_shared: Bool) -> Turn {
 
   fail_if_missing(folder)
   lock = io.lock(lock_path(folder), shared: is_shared)
-  catalog = decode(io.read(path(folder))) else fail Damaged { file: path(folder).display() }
+  catalog = decode(io.read(path(folder))) else fail DamagedCatalog { file: path(folder).display() }
   Turn { catalog, lock }
 }
 

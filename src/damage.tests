@@ -1,6 +1,8 @@
 // Each way to lose ground, and the strokes that may or may not give it up.
 import arrays
-import server/scenarios { main_host, read_file_bytes, remove_file, run_command, write_file }
+import server/scenarios {
+  check_all_or_nothing, main_host, read_file_bytes, remove_file, run_command, write_file,
+}
 import ./grid { Area, Point }
 import ./main
 import ./model { Model }
@@ -42,8 +44,8 @@ fn with_painted(site: Site, scene: fn(Model)) {
     _ = output("new")
     var plain = Model {}
     for (tile, from, to) in [
-      ("a", site.cell(-1, 0), site.cell(31, 0)),
-      ("b", site.cell(-1, 0), site.cell(31, 0)),
+      ("a", site.cell(-1, 0), site.cell(31, 4)),
+      ("b", site.cell(-1, 0), site.cell(31, 4)),
       ("c", site.cell(32, 0), site.cell(63, 31)),
     ] {
       _ = output("paint {tile} {from} {to}")
@@ -147,5 +149,56 @@ test "any other stroke that meets lost ground names it, and changes no cell" (
     write_file(site.file(), saved)
     expect output("show {corners(site.view())}") == plain.printed(site.view())
     expect output("info").starts_with("3 strokes")
+  })
+}
+
+test "a block that meets a denied permission gives up nothing" with scenarios {
+  site = Site { x: 0, y: 0 }
+  with_painted(site, _ => {
+    lost = site.damage(:overwritten)
+    denied = each(site.file(), "map/region.-1.0.0")
+    main_host().edit_disk(disk => { disk.denied = [denied] })
+    result = run_command("map block blank -1,0 511,511")
+    expect result.exit_code == 3 and result.stderr == "campaign: \"{denied}\": access is denied\n"
+
+    main_host().edit_disk(disk => { disk.denied = [] })
+    expect_report("info", lost)
+  })
+}
+
+test "each lost patch of a region is given up by itself, and the others stay" with scenarios {
+  scenarios.run(main.main, autostart: false, () => {
+    for command in ["new", "paint x 0,0", "paint y 32,0", "paint z 64,0", "tidy"] {
+      _ = output(command)
+    }
+
+    saved = read_file_bytes("map/region.0.0.1") else panic("it was just tidied")
+    write_file("map/region.0.0.1", saved.replace("x ", "? ").replace("z ", "? "))
+    last = Area.between(at(64, 0), at(95, 31))
+    expect_report("block blank 0,0 64,31", last)
+    expect output("block blank 0,0 31,31") == "stroke 4: 1 patch in 1 region\n"
+    expect_report("tidy", last)
+    expect output("block blank {corners(last)}") == "stroke 5: 1 patch in 1 region\n"
+    expect output("show 0,0 64,0") == "{" ".repeat(32)}y{" ".repeat(32)}\n"
+  })
+}
+
+test "show still prints the patches that a file has kept, if it's cut short" with scenarios {
+  site = Site { x: 0, y: 0 }
+  with_painted(site, _ => {
+    _ = site.damage(:cut_short)
+    expect output("show 0,0 2,0") == "bbb\n"
+  })
+}
+
+test "whatever fails, lost ground is given up with the rest of the stroke or not at all"
+    with scenarios {
+  (site, harm) = (Site { x: 0, y: 0 }, each(Harm.removed, :overwritten, :bad_patch))
+  with_painted(site, _ => {
+    block = widened(site.damage(harm), [40, 0, 0, 0])
+    check_all_or_nothing("map block blank {corners(block)}", reads: [
+      "map show -1,0 -1,0",
+      "map show 0,0 63,0",
+    ])
   })
 }

@@ -60,6 +60,8 @@ pub fn Span.between(a: Int, b: Int) -> Span { Span { first: min(a, b), last: max
 
 pub fn Span.has(self, n: Int) -> Bool { @first <= n <= @last }
 
+fn Span.covers(self, other: Span) -> Bool { @has(other.first) and @has(other.last) }
+
 // The columns or rows of patches that these cells fall in.
 pub fn Span.patches(self) -> Span {
   Span { first: patch_index(@first), last: patch_index(@last) }
@@ -103,7 +105,36 @@ pub fn Area.between(a: Point, b: Point) -> Area {
   Area { columns: Span.between(a.x, b.x), rows: Span.between(a.y, b.y) }
 }
 
-spec fn Area.has(self, cell: Point) -> Bool { @columns.has(cell.x) and @rows.has(cell.y) }
+pub spec fn Area.has(self, cell: Point) -> Bool { @columns.has(cell.x) and @rows.has(cell.y) }
+
+// Its top left and bottom right cells, as they're typed.
+pub Area is Shown {
+  fn text(self) -> LogLine {
+    "{@columns.first},{@rows.first} {@columns.last},{@rows.last}"
+  }
+}
+
+pub fn PatchId.area(self) -> Area {
+  claim every cell: Point { result.has(cell) == (cell.patch() == self) }
+
+  square(@x, @y, patch_side)
+}
+
+pub fn RegionId.area(self) -> Area {
+  claim every cell: Point { result.has(cell) == (cell.patch().region() == self) }
+
+  square(@x, @y, region_side * patch_side)
+}
+
+// One square of a grid that has this many cells to each side.
+fn square(column: Int, row: Int, side: Int) -> Area {
+  corner = Point { x: column * side, y: row * side }
+  Area.between(corner, Point { x: corner.x + (side - 1), y: corner.y + (side - 1) })
+}
+
+pub fn Area.covers(self, other: Area) -> Bool {
+  @columns.covers(other.columns) and @rows.covers(other.rows)
+}
 
 pub fn Area.touches_patch(self, patch: PatchId) -> Bool {
   @columns.patches().has(patch.x) and @rows.patches().has(patch.y)

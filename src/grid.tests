@@ -18,3 +18,10 @@ test "an area touches the patches and regions of its cells, and no others" {
   expect area.touches_patch(PatchId { x, y }) == (-1 <= x <= 16 and y == 0)
   expect area.touches_region(RegionId { x, y }) == (-1 <= x <= 1 and y == 0)
 }
+
+test "the furthest patches and regions have their corners" {
+  (low, high) = (Int.min_value(), Int.max_value())
+  patch = Point { x: low, y: high }.patch()
+  expect "{patch.area()}" == "{low},{high - 31} {low + 31},{high}"
+  expect "{patch.region().area()}" == "{low},{high - 511} {low + 511},{high}"
+}

@@ -21,6 +21,10 @@ fn refusal(exit_code: Int, message: Str) -> CommandResult {
   CommandResult { exit_code, stderr: "campaign: {message}\n" }
 }
 
+fn damage(ground: Str) -> CommandResult {
+  refusal(3, "\"map/region.0.0.0\" is damaged; the lost ground is {ground}")
+}
+
 test "each kind of stroke is saved, where four regions meet" with scenarios {
   with_new_map(() => {
     expect output("room 3,2 -3,-2") == "stroke 1: 4 patches in 4 regions\n"
@@ -190,14 +194,14 @@ test "a damaged or missing file is reported, and isn't printed or painted over" 
     region[0] ^= 1
     write_file("map/region.0.0.0", region)
     for command in ["show -1,0 0,0", "paint o -1,0 0,0", "fill o -1,0"] {
-      expect run_command("map {command}") == refusal(3, `"map/region.0.0.0" is damaged`)
+      expect run_command("map {command}") == damage("0,0 31,31")
     }
 
     expect output("show -1,0 -1,0") == "x\n"
 
     remove_file("map/region.0.0.0")
     expect run_command("map show 0,0 0,0")
-      == refusal(3, `"map/region.0.0.0": no such file or folder`)
+      == refusal(3, `"map/region.0.0.0": no such file or folder; the lost ground is 0,0 511,511`)
 
     write_file("map/catalog", "")
     expect run_command("map paint o -1,0") == refusal(3, `"map/catalog" is damaged`)
@@ -210,7 +214,7 @@ test "a file that's cut short by less than its waste is reported too" with scena
     saved = read_file_bytes("map/region.0.0.0") else panic("it was just painted")
     write_file("map/region.0.0.0", saved[..saved.size - 20])
     for command in ["show 0,0 0,0", "info", "tidy --regions 0", "play"] {
-      expect run_command("map {command}") == refusal(3, `"map/region.0.0.0" is damaged`)
+      expect run_command("map {command}") == damage("0,0 511,511")
     }
   })
 }
@@ -221,9 +225,7 @@ test "info and tidy report a damaged directory" with scenarios {
     var saved = read_file_bytes("map/region.0.0.0") else panic("it was just painted")
     saved[saved.size - 1] ^= 1
     write_file("map/region.0.0.0", saved)
-    for command in ["info", "tidy"] {
-      expect run_command("map {command}") == refusal(3, `"map/region.0.0.0" is damaged`)
-    }
+    for command in ["info", "tidy"] { expect run_command("map {command}") == damage("0,0 511,511") }
   })
 }
 
@@ -234,7 +236,7 @@ test "erasing all of a lost region gives it up, and the game goes on" with scena
 
     partly = run_command("map block blank 0,0 511,510")
     expect output("block blank -5,-5 600,511") == "stroke 3: 257 patches in 2 regions\n"
-    expect partly == refusal(3, `"map/region.0.0.0" is damaged; the lost ground is 0,0 511,511`)
+    expect partly == damage("0,0 511,511")
 
     expect output("show 0,0 4,0") == "     \n"
     expect output("show 599,0 604,2") == "  ####\n  ...#\n  ####\n"

@@ -6,7 +6,7 @@ import bytes { Bytes }
 import crc
 import file_details
 import io
-import ./grid { RegionId, Slot }
+import ./grid { Area, RegionId, Slot }
 import ./patch { Patch }
 import ./space { Extent, Space }
 
@@ -25,10 +25,20 @@ pub data Head {
   live_bytes: Size,  // The directory and its patches. The rest of the file is waste.
 }
 
-pub data Damaged { file: Text }
+// The lost ground is the whole region if its file is missing or cut short, or its directory is
+// damaged. Otherwise it's one patch.
+pub data Damaged { file: Text, ground: Area, is_missing: Bool = false }
 
 pub Damaged is Shown {
-  fn text(self) -> LogLine { "{@file} is damaged" }
+  fn text(self) -> LogLine {
+    problem: LogLine = if @is_missing {
+      "{io.Error { path: @file, reason: :missing }}"
+    } else {
+      "{@file} is damaged"
+    }
+
+    "{problem}; the lost ground is {@ground}"
+  }
 }
 
 // One file of a region, as a head describes it. A file that's yet to be written has no head, and
@@ -97,10 +107,18 @@ pub fn Region.open(folder: Path, id: RegionId, head: Head) -> Region {
     if succeeds and io.holds(result.source_name(), file) { result.was_read_from(file) }
   }
 
-  file = io.open(path(folder, id, head.generation))
-  encoded = read_blob(file, head.directory)
-  directory = bytes.try_decode<Directory>(encoded) else fail Damaged { file: file.name }
+  source = path(folder, id, head.generation)
+  file = io.open(source) catch io.Error { reason: :missing, .. } {
+    fail Damaged { file: source.display(), ground: id.area(), is_missing: true }
+  }
+
+  encoded = read_blob(file, head.directory) else fail lost_region(file, id)
+  directory = bytes.try_decode<Directory>(encoded) else fail lost_region(file, id)
   Region { folder, id, generation: head.generation, head, file, directory }
+}
+
+fn lost_region(file: io.File, id: RegionId) -> Damaged {
+  Damaged { file: file.name, ground: id.area() }
 }
 
 pub spec fn Region.is_named(self, name: Str) -> Bool {
@@ -121,7 +139,7 @@ pub fn Region.file_size(self) -> Size {
 
   file = @file else return 0
   size = file.size()
-  if size < @vacant_space().end { fail Damaged { file: file.name } }
+  if size < @vacant_space().end { fail lost_region(file, @id) }
   size
 }
 
@@ -140,7 +158,10 @@ pub fn Region.patch(self, slot: Slot) -> Patch {
 
   blob = @directory.patches.get(slot) else return Patch.blank()
   file = @file else panic("a region that has patches was opened from a file")
-  Patch.unpack(read_blob(file, blob)) else fail Damaged { file: file.name }
+  if read_blob(file, blob) is some(packed) and Patch.unpack(packed) is some(patch) { return patch }
+
+  _ = @file_size()  // If the file is cut short, more than this patch is lost.
+  fail Damaged { file: file.name, ground: @id.patch(slot).area() }
 }
 
 // The patches that aren't blank, in the order of their slots.
@@ -172,17 +193,17 @@ pub fn Region.patches(self) -> Map<Slot, Patch> {
   patches
 }
 
-fn read_blob(file: io.File, blob: Blob) -> List<u8> {
-  claim if succeeds { crc.crc32c(0, result) == blob.checksum }
+// Returns none if it's damaged.
+fn read_blob(file: io.File, blob: Blob) -> List<u8>? {
+  claim if succeeds and result is some(contents) { crc.crc32c(0, contents) == blob.checksum }
   claim every saved: List<u8> {
-    if succeeds and io.holds(file.name, saved) {
-      blob.is_intact_in(saved) and result == blob.bytes_in(saved)
+    if succeeds and result is some(contents) and io.holds(file.name, saved) {
+      blob.is_intact_in(saved) and contents == blob.bytes_in(saved)
     }
   }
 
-  contents = file.read_exact(blob.extent.at, blob.extent.size) else fail Damaged { file: file.name }
-  if crc.crc32c(0, contents) != blob.checksum { fail Damaged { file: file.name } }
-  contents
+  contents = try file.read_exact(blob.extent.at, blob.extent.size)
+  if crc.crc32c(0, contents) == blob.checksum { contents } else { none }
 }
 
 fn Region.vacant_space(self) -> Space {
@@ -376,7 +397,7 @@ fn Region.copy_file(self, original: io.File) -> (io.File, Size) {
   // Its name is synced, as it is for any new file.
   claim before io.open_to_write(_, create, durable) { create and durable }
 
-  live = original.read_exact(0, @vacant_space().end) else fail Damaged { file: original.name }
+  live = original.read_exact(0, @vacant_space().end) else fail lost_region(original, @id)
   var generation: Size = @generation + 1
   while io.exists(path(@folder, @id, generation)) { generation += 1 }
 

@@ -5,10 +5,10 @@
 import lru { Lru }
 import ./catalog { Catalog, WritingTurn }
 import ./coat { Coat }
-import ./grid { Area, RegionId, Slot }
+import ./grid { Area, Point, RegionId, Slot, region_side }
 import ./patch { Patch }
 import ./picture { Picture }
-import ./region { Region }
+import ./region { Damaged, Region }
 import ./stroke { Stroke }
 
 // A fill may cross more regions than a process can have files open.
@@ -33,16 +33,27 @@ pub fn apply(folder: Path, stroke: Stroke) -> Outcome {
 
   // It stages nothing but the patches that it has just found to differ in that region.
   claim before WritingTurn.stage(_, region, staged) {
-    last changed_patches(compared, _, _) returned changes
+    last changed_patches(compared, _, _, _) returned changes
       and identical(compared, region)
       and identical(changes, staged)
   }
 
-  // Before it commits, it has staged the changes of every region that a coat reaches.
+  // It gives up a region only if that's lost, and it erases every cell there.
+  claim before WritingTurn.give_up(_, id) {
+    open_region(id: id) failed Damaged { .. }
+      and every cell: Point { cell.patch().region() != id or erases(stroke, cell) }
+  }
+
+  // The same goes for a patch, since `changed_patches` is asked about this stroke and that region.
+  claim before changed_patches(region, id, asked, _) {
+    region.id == id and identical(asked, stroke)
+  }
+
+  // Before it commits, it has staged or given up every region that a coat reaches.
   claim before WritingTurn.commit(_) {
     any lay_out(_, _, _) returned coats {
       every coat in coats {
-        every id, _ in coat.masks { has_staged(id) }
+        every id, _ in coat.masks { has_staged(id) or has_given_up(id) }
       }
     }
   }
@@ -53,10 +64,19 @@ pub fn apply(folder: Path, stroke: Stroke) -> Outcome {
   var patch_count = 0, region_count = 0
   reached = Set.of(coats.flat_map(coat => coat.masks.keys()))
   for id in reached {
-    invariant every other in reached { _rest.has(other) or has_staged(other) }
+    invariant every other in reached {
+      _rest.has(other) or has_staged(other) or has_given_up(other)
+    }
 
-    region = open_region(turn.folder, turn.catalog, id)
-    changes = changed_patches(region, id, coats)
+    region = open_region(turn.folder, turn.catalog, id) catch Damaged(damage) {
+      if not stroke.gives_up(id.area()) { fail damage }
+      turn.give_up(id)
+      patch_count += region_side * region_side
+      region_count += 1
+      continue
+    }
+
+    changes = changed_patches(region, id, stroke, coats)
     if changes.is_empty() { continue }
     turn.stage(region, changes)
     patch_count += changes.size
@@ -71,7 +91,7 @@ pub fn apply(folder: Path, stroke: Stroke) -> Outcome {
 
 // The region's changes have been worked out, and were staged unless there were none.
 spec fn has_staged(id: RegionId) -> Bool {
-  any changed_patches(region, changed_id, _) returned changes {
+  any changed_patches(region, changed_id, _, _) returned changes {
     region.id == id
       and changed_id == id
       and (changes.is_empty()
@@ -79,6 +99,15 @@ spec fn has_staged(id: RegionId) -> Bool {
           target.id == id and identical(staged, changes)
         })
   }
+}
+
+spec fn has_given_up(id: RegionId) -> Bool {
+  any WritingTurn.give_up(_, given_up) returned _ { given_up == id }
+}
+
+// The stroke is a blank block, and the cell is in it.
+spec fn erases(stroke: Stroke, cell: Point) -> Bool {
+  stroke is :block(' ', area) and area.has(cell)
 }
 
 fn lay_out(folder: Path, committed: Catalog, stroke: Stroke) -> List<Coat> {
@@ -92,17 +121,37 @@ fn lay_out(folder: Path, committed: Catalog, stroke: Stroke) -> List<Coat> {
   })
 }
 
-fn changed_patches(region: Region, id: RegionId, coats: [Coat]) -> Map<Slot, Patch> {
-  // A patch is rewritten only if it differs from the one that's saved.
+fn changed_patches(
+  region: Region,
+  id: RegionId,
+  stroke: Stroke,
+  coats: [Coat],
+) -> Map<Slot, Patch> {
+  // A patch is rewritten only if it differs from the one that's saved, or is lost and made blank.
   claim if succeeds {
     every slot, changed in result {
-      any Region.patch(_, read_slot) returned saved { read_slot == slot and saved != changed }
+      (any Region.patch(_, read_slot) returned saved { read_slot == slot and saved != changed })
+        or (changed.has_no_paint()
+          and any Region.patch(_, read_slot) failed _ { read_slot == slot })
+    }
+  }
+
+  // It gets past a patch that it can't read only if that's damage, and it erases every cell there.
+  claim if succeeds {
+    every Region.patch(_, slot) failed problem {
+      problem is Damaged(_)
+        and every cell: Point { cell.patch() != id.patch(slot) or erases(stroke, cell) }
     }
   }
 
   var changes = Map<Slot, Patch>()
   for slot in Set.of(coats.flat_map(coat => coat.masks.get(id)?.keys() else [])) {
-    before = region.patch(slot)
+    before = region.patch(slot) catch Damaged(damage) {
+      if not stroke.gives_up(id.patch(slot).area()) { fail damage }
+      changes[slot] = Patch.blank()
+      continue
+    }
+
     var after = copy before
     for coat in coats { after.paint(coat.mask(id.patch(slot)), coat.tile) }
     if after != before { changes[slot] = after }
@@ -134,5 +183,9 @@ fn open_region(folder: Path, committed: Catalog, id: RegionId) -> Region {
   }
 
   head = committed.regions.get(id) else return Region.empty(folder, id, generation: 0)
-  Region.open(folder, id, head)
+  region = Region.open(folder, id, head)
+
+  // A file that's cut short is all lost, even the patches that it still has.
+  _ = region.file_size()
+  region
 }

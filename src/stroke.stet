@@ -29,6 +29,11 @@ pub fn Stroke.footprint(self) -> Footprint {
   footprint
 }
 
+// Lost ground is given up only by a blank block that covers all of it.
+pub fn Stroke.gives_up(self, ground: Area) -> Bool {
+  self is :block(tile, area) and tile == blank and area.covers(ground)
+}
+
 // The stroke's coats, which don't overlap. Only a fill reads the map's cells.
 // Everything outside `painted_regions` has to be blank.
 pub fn Stroke.coats<E>(

@@ -135,7 +135,7 @@ test "nothing is removed while a live file is missing" {
   catalog.create("map")
   _ = store.apply("map", :line('#', [Point { x: 0, y: 0 }]))
   io.rename("map/region.0.0.0", "map/region.0.0.1")
-  expect tidy("map", min_waste: 1) fails io.Error { reason: :missing, .. }
+  expect tidy("map", min_waste: 1) fails region.Damaged { is_missing: true, .. }
   expect io.exists("map/region.0.0.1")
 }
 
