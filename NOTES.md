@@ -63,6 +63,7 @@
 - A damaged catalog has no ground to give up. Only a backup mends it.
 - While a region's file is missing or cut short, or its directory is damaged, `info` and `tidy` only
   report that. `info` doesn't read the patches, so it misses damage inside one.
-- A command waits while another is changing the map. A session that's idle holds nobody up.
+- A command waits while another is changing the map. A session that's idle holds nobody up, and
+  nor does a slow reader of any command's output.
 - A stroke that exits with 3 has changed nothing, unless its message says that it may have landed, or
   is about standard output. `info` has the number of the last stroke that did land.

@@ -129,7 +129,8 @@ to it and that no other program changes it. What a crash leaves on the disk is o
   together, and that it's quick.
 - That erasing passes over unpainted regions, and that a region's copy keeps its permissions.
 - That hard-linked copies of a map, catalogs included, keep every byte whatever is done to another.
-- That the lock makes commands take turns, and that `show` holds it while it reads.
+- That the lock makes commands take turns, that `show` holds it while it reads, and that no command
+  holds it while it prints.
 - That a map from an earlier build can be shown, painted and tidied. test/maps/ keeps one.
 - The messages and exit codes, the corners in a report of damage, and the waste at which a session's end tidies a region.
 - Damage is caught at run time, by a checksum on each patch, directory and catalog that's read.
