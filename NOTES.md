@@ -1,20 +1,8 @@
 # Notes
 
 ## Open questions about the spec
-- **What should a flood fill of open ground do?** The map is endless, so it would never finish. It's
-  refused, and changes nothing.
-- **Is the most wasteful region the one with the most wasted bytes, or the largest share?** We go by
-  bytes, since that's what tidying gives back.
-- **Who starts the tidying between sessions?** A session does as it ends, and `tidy` does on demand.
 - **Is a fill too large if its ground already has the tile?** The limit holds "whether or not those
   cells already hold it", so over 4,096 regions it's refused. A smaller one prints `no change`.
-- **Should a failure on a full disk give its space back?** It doesn't, so smaller strokes then fail
-  too. `tidy --regions 0` removes the new files. What was added to an existing file stays until
-  that region is painted, or there's room to tidy it. Tidying could cut those ends off first.
-- **Should a script's last line count if it has no newline?** It does, as some editors save files
-  that way. So if a pipe's writer dies within `block . 0,0 10,15`, a smaller block may be painted.
-- **Should tidying set unknown region files aside?** It removes them. If someone restores just an
-  older `catalog`, the regions first painted since then show as blank, and tidying deletes them.
 
 ## Rules that must always hold
 1. **A stroke lands whole.** It appears in every region that it crosses, or in none.
@@ -22,7 +10,8 @@
    after the last complete stroke.
 3. **My saved map is never written over.** Space that holds a live patch or directory isn't reused
    until its replacement is safely committed, and nothing points to a patch before it's on the disk.
-4. **A stroke changes just the cells that I asked for,** and rewrites just the patches that changed.
+4. **A stroke changes just the cells that I asked for,** and rewrites just the patches that changed,
+   apart from one copy of a region whose file has a second name.
 5. **Tidying changes no cell.**
 6. **Tidying takes the most wasteful region first.**
 7. **A damaged file is reported,** and never shown to me as if it were my map.
@@ -40,30 +29,42 @@
 - A stroke that's too large changes nothing and gets no number. A line, block or room is refused
   within a second, without waiting for another command. The exception is a line with thousands of
   pieces, each a million cells long, that only just passes the limit between two of its points.
-- A fill that's both open and too large may get either refusal.
-- A line has the same cells whichever end it's drawn from. A fill doesn't go diagonally, so a slanted
-  line holds it.
+- A fill of open ground is refused, and changes nothing. If it's too large too, it may get either
+  refusal.
+- A line has the same cells whichever end it's drawn from. A fill doesn't go diagonally, so a
+  slanted line holds it.
 - `show` prints a space for each blank cell, even at the end of a row.
 - `new` refuses a folder that has files in it. No other command makes a map.
-- A session skips blank lines and lines that start with `#`. Its words need no quotes, and take none.
+- A session skips blank lines and lines that start with `#`. Its words need no quotes, and take
+  none.
+- A script's last line counts even if it has no newline. So if a pipe's writer dies within
+  `block . 0,0 10,15`, a smaller block may be painted.
 - A session at a terminal goes on after a failed command. Any other stops there, without tidying.
-- The end of a session tidies the regions that waste 4,096 bytes or more. `tidy` takes any waste.
+- The most wasteful region is the one with the most wasted bytes, and not the largest share.
+- A session tidies as it ends, and takes the regions that waste 4,096 bytes or more. `tidy` does it
+  on demand, and takes any waste.
 - Tidying 64 regions or more commits them in batches, and needs free space for a whole batch's
   copies. A batch that's cut short is done again next time. `--regions 63` commits one at a time.
 - Tidying also removes the region files that a kill, a failure, an erased region or a linked
   region's copy left behind, even with `--regions 0` or a full disk. It leaves other files alone.
-- Tidying keeps each region's mode and group, and its owner too if root does the tidying. It stops at
-  a region that's write-protected. A newly painted region gets the permissions of any new file.
+- Any region file that the catalog doesn't name is such a leftover. If just an older `catalog` is
+  restored, the regions first painted since then show as blank, and tidying deletes them.
+- A failure on a full disk doesn't give its space back, so smaller strokes then fail too.
+  `tidy --regions 0` removes the new files. What was added to an existing file stays until that
+  region is painted, or there's room to tidy it.
+- Tidying keeps each region's mode and group, and its owner too if root does the tidying. It stops
+  at a region that's write-protected. A newly painted region gets the permissions of any new file.
 - A stroke's copy of a linked region keeps its permissions in the same way, and its waste too.
 - A damaged region fails the commands that read it, and tidying stops when it gets there. Other
   regions can still be shown and painted. A report names just the first lost ground that was met.
-- A lost patch that's given up counts as 1 changed patch, and a lost region as 256. A blank room, line
-  or fill gives nothing up, and nor does a block that meets another failure, such as a denial.
-- No stroke can build on a file that's cut short, but `show` still prints the patches that it has kept.
+- A lost patch that's given up counts as 1 changed patch, and a lost region as 256. A blank room,
+  line or fill gives nothing up, and nor does a block that meets another failure, such as a denial.
+- No stroke can build on a file that's cut short, but `show` still prints the patches that it has
+  kept.
 - A damaged catalog has no ground to give up. Only a backup mends it.
 - While a region's file is missing or cut short, or its directory is damaged, `info` and `tidy` only
   report that. `info` doesn't read the patches, so it misses damage inside one.
 - A command waits while another is changing the map. A session that's idle holds nobody up, and
   nor does a slow reader of any command's output.
-- A stroke that exits with 3 has changed nothing, unless its message says that it may have landed, or
-  is about standard output. `info` has the number of the last stroke that did land.
+- A stroke that exits with 3 has changed nothing, unless its message says that it may have landed,
+  or is about standard output. `info` has the number of the last stroke that did land.

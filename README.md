@@ -96,11 +96,12 @@ to it and that no other program changes it. What a crash leaves on the disk is o
   patches as before in every other slot. The catalog that's saved has those heads, and the old ones
   for the other regions.
 - A stroke commits at most once, and only after its changes to every region that it doesn't give up
-  have been written and synced. It counts as landed only if that commit succeeded. Working out the changes is only tested.
-- A stroke rewrites no patch that's the same as the saved one.
-- A stroke gets past a region or a patch that it can't read only if that was reported as damaged, and
-  the stroke is a blank block over every cell of it. Telling damage from other failures, and that
-  such a block does land, are only tested.
+  have been written and synced. It counts as landed only if that commit succeeded. Working out the
+  changes is only tested.
+- A stroke rewrites no patch that's the same as the saved one, except in copying a linked file.
+- A stroke gets past a region or a patch that it can't read only if that was reported as damaged,
+  and the stroke is a blank block over every cell of it. Telling damage from other failures, and
+  that such a block does land, are only tested.
 - No line, block, wall, floor or fill is laid out in more than 4,096 regions, unless it's blank.
 
 **Tidying**
@@ -115,8 +116,8 @@ to it and that no other program changes it. What a crash leaves on the disk is o
 **Reading**
 - If an undamaged region is read without an error, each patch is the one that its file stores. That
   such a read doesn't fail is only tested.
-- A patch and a catalog read back from their bytes as they were, and no two cells have the same place
-  in the same patch and region.
+- A patch and a catalog read back from their bytes as they were, and no two cells have the same
+  place in the same patch and region.
 
 ## What's only tested or checked at run time
 
@@ -132,6 +133,7 @@ to it and that no other program changes it. What a crash leaves on the disk is o
 - That the lock makes commands take turns, that `show` holds it while it reads, and that no command
   holds it while it prints.
 - That a map from an earlier build can be shown, painted and tidied. test/maps/ keeps one.
-- The messages and exit codes, the corners in a report of damage, and the waste at which a session's end tidies a region.
+- The messages and exit codes, the corners in a report of damage, and the waste at which a session's
+  end tidies a region.
 - Damage is caught at run time, by a checksum on each patch, directory and catalog that's read.
   `info`, `tidy` and strokes also check that each region's file that they open is long enough.
