@@ -16,8 +16,8 @@
 6. **Tidying takes the most wasteful region first.**
 7. **A damaged file is reported,** and never shown to me as if it were my map.
 8. **A map that an earlier build wrote still opens,** with every cell as it was.
-9. **Nothing that I do to one map changes a cell of a copy of it,** even a hard-linked one. No command
-   changes the bytes of a file that has a second name.
+9. **Nothing that I do to one map changes a cell of a copy of it,** even a hard-linked one. No
+   command changes the bytes of a file that has a second name.
 10. **A stroke that's refused or meets damage changes no cell,** and damaged ground is given up only
     when I erase all of it.
 

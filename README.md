@@ -93,8 +93,8 @@ to it and that no other program changes it. What a crash leaves on the disk is o
 - A region file is changed only if it was found to have no second name, or was just created. The
   copy of a linked file starts with all of its live bytes.
 - After a stroke's writes to a region, its new head leads to each changed patch, and to the same
-  patches as before in every other slot. The catalog that's saved has those heads, and the old ones
-  for the other regions.
+  patches as before in every other slot. The catalog that's saved has those heads, none for a
+  region that was given up, and the old ones for the rest.
 - A stroke commits at most once, and only after its changes to every region that it doesn't give up
   have been written and synced. It counts as landed only if that commit succeeded. Working out the
   changes is only tested.

@@ -240,9 +240,13 @@ spec fn misses(extent: Extent, from: Int, to: Int) -> Bool {
 
 // The file has been found to have no other hard link, or has just been created.
 spec fn has_one_name(file: io.File) -> Bool {
-  (any file_details.metadata_of<io.File>(examined) returned details {
+  was_created(file) or any file_details.metadata_of<io.File>(examined) returned details {
     examined.name == file.name and details.links <= 1
-  }) or any io.create_new(created, _) returned _ { created.display() == file.name }
+  }
+}
+
+spec fn was_created(file: io.File) -> Bool {
+  any io.create_new(created, _) returned _ { created.display() == file.name }
 }
 
 // Writes the changed patches and a new directory into vacant space, and returns the head that would
@@ -383,7 +387,7 @@ pub fn Region.stage(take self, changes: Map<Slot, Patch>) -> Head? {
 fn Region.copy_file(self, original: io.File) -> (io.File, Size) {
   // The copy starts with every live patch and the directory, each in its old place.
   claim io.File.add.calls.size <= 1
-  claim before io.File.add(file, _) { has_one_name(file) }
+  claim before io.File.add(file, _) { was_created(file) }
   claim every saved: List<u8> {
     if succeeds and io.holds(original.name, saved) {
       any io.File.add(file, copied) returned _ {

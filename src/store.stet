@@ -111,6 +111,9 @@ spec fn erases(stroke: Stroke, cell: Point) -> Bool {
 }
 
 fn lay_out(folder: Path, committed: Catalog, stroke: Stroke) -> List<Coat> {
+  // A fill never goes on past ground that it couldn't read.
+  claim if succeeds { open_region never failed and Region.patch never failed }
+
   var open = Lru<RegionId, Region>(max_open_regions, max_weight: 0)
   stroke.coats(committed.regions.keys(), id => {
     if open.lookup(id.region()) is some(region) { return region.patch(id.slot()) }
