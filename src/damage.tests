@@ -1,5 +1,4 @@
 // Each way to lose ground, and the strokes that may or may not give it up.
-import arrays
 import server/scenarios {
   check_all_or_nothing, main_host, read_file_bytes, remove_file, run_command, write_file,
 }
@@ -82,7 +81,7 @@ table Margin | cells: Int {
 }
 
 // Left, top, right and bottom.
-fn widened(area: Area, margins: [Int; 4]) -> Area {
+fn widened(area: Area, margins: [Int]) -> Area {
   Area.between(
     at(area.columns.first - margins[0], area.rows.first - margins[1]),
     at(area.columns.last + margins[2], area.rows.last + margins[3]),
@@ -98,7 +97,7 @@ test "a blank block over all of the lost ground erases it, and the map is health
 ) with scenarios {
   with_painted(site, before => {
     lost = site.damage(harm)
-    block = widened(lost, arrays.map(margins, margin => margin.cells))
+    block = widened(lost, margins.map(margin => margin.cells))
     var plain = copy before
     plain.cells.retain((cell, _) => not is_in(block, cell))
     others = before.cells.keys().filter(cell => is_in(block, cell) and not is_in(lost, cell))
