@@ -1,8 +1,7 @@
 # Notes
 
 ## Open questions about the spec
-- **Is a fill too large if its ground already has the tile?** The limit holds "whether or not those
-  cells already hold it", so over 4,096 regions it's refused. A smaller one prints `no change`.
+None.
 
 ## Rules that must always hold
 1. **A stroke lands whole.** It appears in every region that it crosses, or in none.
@@ -20,6 +19,15 @@
    command changes the bytes of a file that has a second name.
 10. **A stroke that's refused or meets damage changes no cell,** and damaged ground is given up only
     when I erase all of it.
+11. **Undo gives me every cell exactly as it was before those strokes,** and redo exactly as it was
+    after them, whatever tidying came between.
+12. **An undo or redo lands whole,** for all of its strokes and in every region, or not at all, even
+    after a kill. One that I was told of is never lost.
+13. **The history agrees with the cells.** After any kill or failure, the map is as its latest
+    standing stroke left it.
+14. **Whatever the history needs is never written over,** tidied away or counted as waste.
+15. **Damage to what's kept only for the history never stops me** from painting, showing or tidying.
+16. **No stroke number is used twice.**
 
 ## Other rules that a user would notice
 - A stroke that changes no cell prints `no change`, writes nothing and gets no number.
@@ -29,6 +37,8 @@
 - A stroke that's too large changes nothing and gets no number. A line, block or room is refused
   within a second, without waiting for another command. The exception is a line with thousands of
   pieces, each a million cells long, that only just passes the limit between two of its points.
+- A fill over more than 4,096 regions is refused even if its ground already has the tile. A smaller
+  one prints `no change`.
 - A fill of open ground is refused, and changes nothing. If it's too large too, it may get either
   refusal.
 - A line has the same cells whichever end it's drawn from. A fill doesn't go diagonally, so a
@@ -68,3 +78,17 @@
   nor does a slow reader of any command's output.
 - A stroke that exits with 3 has changed nothing, unless its message says that it may have landed,
   or is about standard output. `info` has the number of the last stroke that did land.
+- A stroke that's refused, fails or prints `no change` forgets nothing. Undo and redo take no
+  number, and `info` still counts undone strokes.
+- A count for `undo` or `redo` may have any number of digits. One that's too large is refused, and
+  isn't mistyped.
+- An undo or redo exits with 3 if any patch that its strokes changed is lost, even if they cancel
+  out there. It looks for all damage before it writes anything.
+- A map from an earlier build opens with no history. Once this build has changed it, an earlier one
+  reports its catalog as damaged.
+- Tidying removes the files of forgotten and failed strokes whenever it removes leftovers, but
+  doesn't count or mention them.
+- A stroke's file gets the catalog's permissions. Every stroke needs room for one, even an eraser.
+- A stroke whose file is damaged is still listed, and the later ones can still be undone.
+- If the list of strokes at the catalog's end is damaged, `history`, `undo` and `redo` exit with 3
+  until the next stroke starts a new history. Until then, tidying leaves every stroke's file alone.
