@@ -10,8 +10,8 @@ import ./grid { Area, RegionId, Slot }
 import ./patch { Patch }
 import ./space { Extent, Space }
 
-// Some bytes in a region file. Their checksum is kept by whatever points to them, so stale bytes
-// are caught as well as damaged ones.
+// Some bytes in a file. Their checksum is kept by whatever points to them, so stale bytes are
+// caught as well as damaged ones.
 pub data Blob { extent: Extent, checksum: u32 }
 
 // A blank patch has no entry.
@@ -194,7 +194,7 @@ pub fn Region.patches(self) -> Map<Slot, Patch> {
 }
 
 // Returns none if it's damaged.
-fn read_blob(file: io.File, blob: Blob) -> List<u8>? {
+pub fn read_blob(file: io.File, blob: Blob) -> List<u8>? {
   claim if succeeds and result is some(contents) { crc.crc32c(0, contents) == blob.checksum }
   claim every saved: List<u8> {
     if succeeds and result is some(contents) and io.holds(file.name, saved) {

@@ -1,0 +1,119 @@
+// A stroke's file, which has each patch that the stroke changed, as it was before and after. It's
+// written once and never changed, so linked copies of a map can share it.
+//
+// It holds each region's patches in turn, and then an index of them. Only the history says where
+// the index is.
+import bytes { Bytes }
+import crc
+import io
+import ./grid { RegionId, Slot }
+import ./patch { Patch }
+import ./region { Blob, read_blob }
+import ./space { Extent }
+
+pub type Side = before | after
+
+data Index { regions: Map<RegionId, Sides> }
+Index is Bytes { is_saved = true }
+
+data Sides { before: Blob, after: Blob }
+
+// One side of a region's changes. Unlike in a region file, a blank patch has an entry.
+data Packed { patches: Map<Slot, List<u8>> }
+Packed is Bytes { is_saved = true }
+
+pub data DamagedStroke { file: Text }
+
+pub DamagedStroke is Shown {
+  fn text(self) -> LogLine {
+    "{@file} is damaged, so that stroke can't be undone or redone"
+  }
+}
+
+fn path(folder: Path, number: Size) -> Path { "{folder}/{file_name(number)}" }
+
+fn file_name(number: Size) -> Text { "stroke.{number}" }
+
+// Accepts only the exact spelling that `file_name` gives, so nobody's own file is taken for one.
+pub fn parse_file_name(name: Str) -> Size? {
+  digits = try name.strip_prefix("stroke.")
+  number = try Size.of(try digits.to_int())
+  if file_name(number) == name { number } else { none }
+}
+
+// This needs no sync, since a file that a power cut brings back is only a leftover.
+pub fn remove_file(folder: Path, number: Size) { io.remove(path(folder, number), durable: false) }
+
+// Writes a region at a time, so that a large stroke's patches are never all in memory.
+pub type Writer {
+  pub readonly folder: Path,
+  pub readonly number: Size,
+  permissions_of: Path,
+  file: io.File?,  // It's made by the first write, so a stroke that changes nothing leaves none.
+  index: Index,
+}
+
+pub fn Writer.new(folder: Path, number: Size, permissions_of: Path) -> Writer {
+  Writer { folder, number, permissions_of, file: none, index: Index { regions: Map() } }
+}
+
+pub fn Writer.add(edit self, id: RegionId, before: Map<Slot, Patch>, after: Map<Slot, Patch>) {
+  sides = Sides { before: @append(encode(before)), after: @append(encode(after)) }
+  @index.regions[id] = sides
+}
+
+// Returns where the index is. The file and its name are durable by then.
+pub fn Writer.finish(take self) -> Blob {
+  index = @append(bytes.encode(@index))
+  file = @file else panic("it has just been written to")
+  file.sync()
+  io.sync(@folder)
+  index
+}
+
+fn Writer.append(edit self, contents: [u8]) -> Blob {
+  if @file is none {
+    // A stroke that failed may have left a file with this name, and a backup may share it.
+    remove_file(@folder, @number)
+    @file = io.create_new(path(@folder, @number), replacing: @permissions_of)
+  }
+
+  file = @file else panic("it has just been made")
+  extent = Extent { at: file.size(), size: contents.size }
+  file.add(contents)
+  Blob { extent, checksum: crc.crc32c(0, contents) }
+}
+
+fn encode(patches: Map<Slot, Patch>) -> List<u8> {
+  var packed = Map<Slot, List<u8>>()
+  for slot, patch in patches { packed[slot] = patch.pack() }
+  bytes.encode(Packed { patches: packed })
+}
+
+fn decode(encoded: [u8]) -> Map<Slot, Patch>? {
+  saved = try bytes.try_decode<Packed>(encoded)
+  var patches = Map<Slot, Patch>()
+  for slot, packed in saved.patches { patches[slot] = try Patch.unpack(packed) }
+  patches
+}
+
+pub type StrokeFile { file: io.File, index: Index }
+
+pub fn StrokeFile.open(folder: Path, number: Size, index_at: Blob) -> StrokeFile {
+  file = io.open(path(folder, number))
+  encoded = read_blob(file, index_at) else fail damaged(file)
+  index = bytes.try_decode<Index>(encoded) else fail damaged(file)
+  StrokeFile { file, index }
+}
+
+pub fn StrokeFile.regions(self) -> List<RegionId> { @index.regions.keys() }
+
+// The patches that the stroke changed in a region, if any.
+pub fn StrokeFile.patches(self, id: RegionId, side: Side) -> Map<Slot, Patch> {
+  sides = @index.regions.get(id) else return Map()
+  blob = if side is :before { sides.before } else { sides.after }
+  encoded = read_blob(@file, blob) else fail damaged(@file)
+  decode(encoded) else fail damaged(@file)
+}
+
+fn damaged(file: io.File) -> DamagedStroke { DamagedStroke { file: file.name } }
