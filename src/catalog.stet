@@ -1,23 +1,32 @@
 // The catalog says which file and which directory are live for each region. Replacing it, by a
 // rename, is the one step that commits a change, however many regions that touched.
 //
-// The file is a signature, then the CRC-32C of the rest, and then the encoded Catalog.
+// The file is a signature, the size of the next part, the Ground and then the History. Those two
+// each start with their own CRC-32C, so that damage to the history doesn't cost the map.
 import bytes { Bytes }
 import crc
 import file_trees
 import io
 import ./grid { RegionId, Slot }
+import ./history { History }
 import ./patch { Patch }
 import ./region { Head, Region }
 
-const signature = "campaign map\n"
+const signature = "campaign map 2\n"
+
+// Earlier builds wrote this, and then just the Ground.
+const first_signature = "campaign map\n"
 
 pub data Catalog {
   strokes: Size = 0,                     // How many have landed.
   regions: Map<RegionId, Head> = Map(),  // A blank region has no entry.
+  history: History? = History(),         // This is none if it's damaged.
 }
 
-Catalog is Bytes { is_saved = true }
+// All of a catalog but its history.
+data Ground { strokes: Size = 0, regions: Map<RegionId, Head> = Map() }
+
+Ground is Bytes { is_saved = true }
 
 fn Catalog.set_head(edit self, id: RegionId, staged: Head?) {
   if staged is some(head) { @regions[id] = head } else { _ = @regions.swap_remove(id) }
@@ -213,14 +222,32 @@ fn path(folder: Path) -> Path { "{folder}/catalog" }
 fn lock_path(folder: Path) -> Path { "{folder}/." }
 
 fn encode(catalog: Catalog) -> List<u8> {
-  body = bytes.encode(catalog)
-  concat([signature, crc.crc32c(0, body).le_bytes(), body])
+  ground = seal(bytes.encode(Ground { strokes: catalog.strokes, regions: catalog.regions }))
+  var saved = concat([signature, u64(ground.size).le_bytes(), ground])
+  if catalog.history is some(history) { saved.extend(seal(bytes.encode(history))) }
+  saved
 }
 
 fn decode(saved: [u8]) -> Catalog? {
+  if saved.strip_prefix(first_signature) is some(ground) { return decode_ground(ground, History()) }
   rest = try saved.strip_prefix(signature)
-  checksum = try rest.le32(0)
-  if crc.crc32c(0, rest[4..]) == checksum { bytes.try_decode<Catalog>(rest[4..]) } else { none }
+  size = try Size.of(try rest.le64(0))
+  ground = try rest.slice(8, 8 + size)
+  decode_ground(ground, decode_history(rest[8 + size..]))
+}
+
+fn decode_ground(sealed: [u8], take history: History?) -> Catalog? {
+  Ground { strokes, regions } = try bytes.try_decode<Ground>(try unseal(sealed))
+  Catalog { strokes, regions, history }
+}
+
+fn decode_history(sealed: [u8]) -> History? { bytes.try_decode<History>(try unseal(sealed)) }
+
+fn seal(body: [u8]) -> List<u8> { concat([crc.crc32c(0, body).le_bytes(), body]) }
+
+fn unseal(sealed: [u8]) -> [u8]? {
+  checksum = try sealed.le32(0)
+  if crc.crc32c(0, sealed[4..]) == checksum { sealed[4..] } else { none }
 }
 
 // A catalog reads back from its bytes as it was.

@@ -9,12 +9,17 @@ test "a catalog reads back as it was committed" (catalog: Catalog) {
   expect begin_writing("map").catalog == catalog
 }
 
-test "a catalog that's damaged or cut short is refused" (catalog: Catalog, position: u16) {
+test "a catalog that's damaged or cut short is refused, unless only its history was lost" (
+  catalog: Catalog,
+  position: u16,
+) {
+  without_history = Catalog { ..catalog, history: none }
   var saved = encode(catalog)
   at = Int(position) % saved.size
-  expect decode(saved[..at]) is none
+  expected: Catalog? = if at < encode(without_history).size { none } else { without_history }
+  expect decode(saved[..at]) == expected
   saved[at] ^= 1
-  expect decode(saved) is none
+  expect decode(saved) == expected
 }
 
 test "a folder with no catalog isn't taken for an empty map" {
