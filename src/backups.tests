@@ -101,7 +101,8 @@ test "a linked region is copied once, with its permissions, and the other region
   file_details.chmod("a/region.0.0.0", 0o660)
 
   for tile in "xyz".bytes { _ = store.apply("a", :line(tile, [at(-1, 0), at(0, 0)])) }
-  expect io.list_names("a") == ["catalog", "region.-1.0.0", "region.0.0.0", "region.0.0.1"]
+  expect io.list_names("a").filter(name => not name.starts_with("stroke."))
+    == ["catalog", "region.-1.0.0", "region.0.0.0", "region.0.0.1"]
   copied = try file_details.metadata("a/region.0.0.1", follow: true)
   expect (copied.mode, copied.user, copied.group) == (0o660, 7, 8)
 }

@@ -8,9 +8,10 @@ import crc
 import file_trees
 import io
 import ./grid { RegionId, Slot }
-import ./history { History }
+import ./history { Entry, History }
 import ./patch { Patch }
 import ./region { Head, Region }
+import ./stroke_file { Writer }
 
 const signature = "campaign map 2\n"
 
@@ -47,6 +48,23 @@ pub data DamagedCatalog { file: Text }
 
 pub DamagedCatalog is Shown {
   fn text(self) -> LogLine { "{@file} is damaged" }
+}
+
+pub data DamagedHistory { file: Text }
+
+pub DamagedHistory is Shown {
+  fn text(self) -> LogLine {
+    "the history in {@file} is damaged; the next stroke will start a new one"
+  }
+}
+
+pub fn Catalog.intact_history(self, folder: Path) -> History {
+  @history else fail DamagedHistory { file: path(folder).display() }
+}
+
+// The history needs this stroke's file.
+pub spec fn Catalog.keeps(self, number: Int) -> Bool {
+  @history is some(history) and any entry in history.kept { entry.number == number }
 }
 
 // The disk failed at the very point of committing, so either catalog may be the live one.
@@ -162,10 +180,30 @@ pub fn WritingTurn.give_up(edit self, id: RegionId) {
   @draft.set_head(id, none)
 }
 
-pub fn WritingTurn.count_stroke(edit self) {
-  claim identical(@draft, Catalog { ..old @draft, strokes: old @draft.strokes + 1 })
+// A writer for the next stroke's file.
+pub fn WritingTurn.next_stroke_file(self) -> Writer {
+  claim result.folder == @folder and result.number == @catalog.strokes + 1
+  claim not @catalog.keeps(result.number)
+
+  number = @catalog.strokes + 1
+  if @catalog.history is some(history) and history.keeps(number) {
+    panic("no stroke number is used twice")
+  }
+
+  Writer(@folder, number, permissions_of: path(@folder))
+}
+
+// Counts a stroke in the draft. One with no entry can't be undone, so it empties the history.
+pub fn WritingTurn.count_stroke(edit self, entry: Entry?) {
+  claim identical(@draft, Catalog {
+    ..old @draft,
+    strokes: old @draft.strokes + 1,
+    history: @draft.history,
+  })
 
   @draft.strokes += 1
+  if entry is none or @draft.history is none { @draft.history = History() }
+  if entry is some(added) and edit @draft.history is some(history) { history.add(added) }
 }
 
 // Makes all that has been staged live, at once.

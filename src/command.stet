@@ -9,6 +9,7 @@ pub type Command =
   | block(tile: TileName, corner: Point, opposite: Point)  // paint a solid rectangle
   | room(corner: Point, opposite: Point, RoomTiles)  // stamp a floor with a wall around it
   | fill(tile: TileName, start: Point)  // flood the like cells that are joined to one
+  | history  // list the strokes that are kept, newest first
   | show(corner: Point, opposite: Point)  // print an area
   | info  // count the strokes, and list each region's size and waste
   | tidy(TidyOptions)  // give wasted space back, the most wasteful region first

@@ -107,6 +107,7 @@ test "a blank block over all of the lost ground erases it, and the map is health
 
     expect output("block blank {corners(block)}")
       == "stroke 4: {patches.with_noun("patch", "patches")} in {regions}\n"
+    expect output("history") == "no history\n"
     expect output("show {corners(site.view())}") == plain.printed(site.view())
 
     plain.set(site.cell(40, 0), 'x')

@@ -62,6 +62,10 @@ pub fn Span.has(self, n: Int) -> Bool { @first <= n <= @last }
 
 fn Span.covers(self, other: Span) -> Bool { @has(other.first) and @has(other.last) }
 
+fn Span.join(self, other: Span) -> Span {
+  Span { first: min(@first, other.first), last: max(@last, other.last) }
+}
+
 // The columns or rows of patches that these cells fall in.
 pub fn Span.patches(self) -> Span {
   Span { first: patch_index(@first), last: patch_index(@last) }
@@ -132,6 +136,16 @@ fn square(column: Int, row: Int, side: Int) -> Area {
   Area.between(corner, Point { x: corner.x + (side - 1), y: corner.y + (side - 1) })
 }
 
+pub fn Area.top_left(self) -> Point { Point { x: @columns.first, y: @rows.first } }
+
+pub fn Area.bottom_right(self) -> Point { Point { x: @columns.last, y: @rows.last } }
+
+// The smallest rectangle around this one and any other.
+pub fn Area.join(self, other: Area?) -> Area {
+  more = other else return self
+  Area { columns: @columns.join(more.columns), rows: @rows.join(more.rows) }
+}
+
 pub fn Area.covers(self, other: Area) -> Bool {
   @columns.covers(other.columns) and @rows.covers(other.rows)
 }
@@ -146,8 +160,8 @@ pub fn Area.touches_region(self, region: RegionId) -> Bool {
     if @has(cell) and cell.patch().region() == region { result }
   }
 
-  first = Point { x: @columns.first, y: @rows.first }.patch().region()
-  last = Point { x: @columns.last, y: @rows.last }.patch().region()
+  first = @top_left().patch().region()
+  last = @bottom_right().patch().region()
   first.x <= region.x <= last.x and first.y <= region.y <= last.y
 }
 

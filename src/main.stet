@@ -9,6 +9,7 @@ import ./grid { Area }
 import ./region
 import ./store
 import ./stroke { Stroke }
+import ./stroke_file
 import ./tidy
 
 // The map's files are changed in no other way, so the claims about these calls cover the program.
@@ -19,6 +20,9 @@ claim never uses files except [
   io.sync,
   region.Region.stage,
   region.remove_file,
+  stroke_file.Writer.add,
+  stroke_file.Writer.finish,
+  stroke_file.remove_file,
   catalog.commit,
 ]
 
@@ -104,6 +108,7 @@ fn run(folder: Path, command: Command) {
     :block(name, a, b) => draw(folder, :block(name.tile, Area.between(a, b)))
     :room(a, b, tiles) => draw(folder, :room(tiles.wall.tile, tiles.floor.tile, Area.between(a, b)))
     :fill(name, start) => draw(folder, :fill(name.tile, start))
+    :history => show_history(folder)
     :show(a, b) => show(folder, Area.between(a, b))
     :info => show_usage(folder)
     :tidy(options) => show_tidying(tidy.tidy(folder, min_waste: 1, limit: options.regions))
@@ -124,6 +129,18 @@ fn draw(folder: Path, stroke: Stroke) {
 fn show(folder: Path, area: Area) {
   picture = store.picture_of(folder, area)
   io.with_stdout(write => picture.print(write))
+}
+
+fn show_history(folder: Path) {
+  turn = catalog.begin_reading(folder)
+  history = turn.catalog.intact_history(folder)
+  _ = take turn  // A slow printer mustn't hold up the game.
+
+  if history.kept.is_empty() { say("no history") }
+  for at, entry in reverse history.kept {
+    mark = if at < history.standing { "" } else { " (undone)" }
+    say("stroke {entry.number}: {entry.word} at {entry.top_left} {entry.bottom_right}{mark}")
+  }
 }
 
 fn show_usage(folder: Path) {

@@ -36,6 +36,14 @@ test "each kind of stroke is saved, where four regions meet" with scenarios {
     expect output("room 4,0 6,2 --wall o --floor _") == "stroke 6: 1 patch in 1 region\n"
     expect output("show -3,-2 6,2").lines()
       == ["#######   ", "#..#~~#   ", "-..####ooo", "#.....#o_o", "  #####ooo"]
+    expect output("history").lines() == [
+      "stroke 6: room at 4,0 6,2",
+      "stroke 5: paint at -3,0 -3,0",
+      "stroke 4: block at -3,2 -2,2",
+      "stroke 3: fill at 1,-1 2,-1",
+      "stroke 2: paint at 0,-1 2,0",
+      "stroke 1: room at -3,-2 3,2",
+    ]
   })
 }
 

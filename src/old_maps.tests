@@ -43,6 +43,7 @@ fn expect_old_cells() {
 test "an old map prints as it did" with scenarios {
   with_old_map(() => {
     expect_old_cells()
+    expect output("history") == "no history\n"
     expect output("info").lines() == [
       "12 strokes, 7 regions",
       "region 0,-1: 212 bytes, 120 wasted",

@@ -1,5 +1,5 @@
 // A square of cells, which is the unit that's read and written.
-import ./grid { Offset, patch_side }
+import ./grid { Area, Offset, Point, Span, patch_side }
 import ./tiles { Tile, blank }
 
 const cell_count = patch_side * patch_side
@@ -37,6 +37,23 @@ pub fn Patch.cells_holding(self, tile: Tile) -> Mask {
   }
 
   mask
+}
+
+// The smallest rectangle around the cells that differ, if the top left cell is at `corner`.
+pub fn Patch.differences(self, other: Patch, corner: Point) -> Area? {
+  var bounds: Area? = none
+  for y in 0..patch_side {
+    (ours, theirs) = (@row(y), other.row(y))
+    if ours == theirs { continue }
+
+    var left = 0, right = patch_side - 1
+    while ours[left] == theirs[left] { left += 1 }
+    while ours[right] == theirs[right] { right -= 1 }
+    columns = Span.between(corner.x + left, corner.x + right)
+    bounds = Area { columns, rows: Span.between(corner.y + y, corner.y + y) }.join(bounds)
+  }
+
+  bounds
 }
 
 pub spec fn Patch.has_no_paint(self) -> Bool {

@@ -1,11 +1,13 @@
 // Saves strokes in a map's folder, and reads areas back.
 //
-// A stroke is staged in each region that it changes, and then committed by one new catalog. Staging
-// alters nothing that the old catalog leads to, so there's nothing to recover after a crash.
+// A stroke is staged in each region that it changes and in a file of its own, and then committed by
+// one new catalog. Staging alters nothing that the old catalog leads to, so there's nothing to
+// recover after a crash.
 import lru { Lru }
 import ./catalog { Catalog, WritingTurn }
 import ./coat { Coat }
 import ./grid { Area, Point, RegionId, Slot, region_side }
+import ./history { Entry }
 import ./patch { Patch }
 import ./picture { Picture }
 import ./region { Damaged, Region }
@@ -15,6 +17,12 @@ import ./stroke { Stroke }
 const max_open_regions = 128
 
 pub type Outcome = landed(number: Int, patches: Int, regions: Int) | unchanged
+
+// The patches that a stroke changes in one region.
+data Changes {
+  before: Map<Slot, Patch> = Map(),  // A lost patch has no entry here.
+  after: Map<Slot, Patch> = Map(),
+}
 
 pub fn apply(folder: Path, stroke: Stroke) -> Outcome {
   // A stroke has one commit, after all of its staging, and none if any of that failed.
@@ -35,7 +43,7 @@ pub fn apply(folder: Path, stroke: Stroke) -> Outcome {
   claim before WritingTurn.stage(_, region, staged) {
     last changed_patches(compared, _, _, _) returned changes
       and identical(compared, region)
-      and identical(changes, staged)
+      and identical(changes.after, staged)
   }
 
   // It gives up a region only if that's lost, and it erases every cell there.
@@ -61,7 +69,8 @@ pub fn apply(folder: Path, stroke: Stroke) -> Outcome {
   _ = stroke.footprint()  // A stroke that's too large is refused without waiting for a turn.
   var turn = catalog.begin_writing(folder)
   coats = lay_out(turn.folder, turn.catalog, stroke)
-  var patch_count = 0, region_count = 0
+  var file = turn.next_stroke_file()
+  var patch_count = 0, region_count = 0, bounds: Area? = none, has_met_damage = false
   reached = Set.of(coats.flat_map(coat => coat.masks.keys()))
   for id in reached {
     invariant every other in reached {
@@ -71,22 +80,54 @@ pub fn apply(folder: Path, stroke: Stroke) -> Outcome {
     region = open_region(turn.folder, turn.catalog, id) catch Damaged(damage) {
       if not stroke.gives_up(id.area()) { fail damage }
       turn.give_up(id)
+      has_met_damage = true
       patch_count += region_side * region_side
       region_count += 1
       continue
     }
 
     changes = changed_patches(region, id, stroke, coats)
-    if changes.is_empty() { continue }
-    turn.stage(region, changes)
-    patch_count += changes.size
+    if changes.after.is_empty() { continue }
+    turn.stage(region, changes.after)
+    file.add(id, changes.before, changes.after)
+    if changes.has_lost_patch() { has_met_damage = true }
+    bounds = changes.stretch(bounds, id)
+    patch_count += changes.after.size
     region_count += 1
   }
 
   if region_count == 0 { return :unchanged }
-  turn.count_stroke()
+  (number, index) = (file.number, file.finish())
+  var entry: Entry? = none
+  if not has_met_damage {
+    area = bounds else panic("a cell has changed")
+    entry = Entry {
+      number,
+      word: stroke.word(),
+      top_left: area.top_left(),
+      bottom_right: area.bottom_right(),
+      patches: patch_count,
+      regions: region_count,
+      index,
+    }
+  }
+
+  turn.count_stroke(entry)
   turn.commit()
   :landed(turn.catalog.strokes, patch_count, region_count)
+}
+
+fn Changes.has_lost_patch(self) -> Bool { @after.any((slot, _) => not @before.has(slot)) }
+
+// The smallest rectangle around `bounds` and the cells that changed.
+fn Changes.stretch(self, bounds: Area?, id: RegionId) -> Area? {
+  var stretched = bounds
+  for slot, before in @before {
+    corner = id.patch(slot).area().top_left()
+    if before.differences(@after[slot], corner) is some(area) { stretched = area.join(stretched) }
+  }
+
+  stretched
 }
 
 // The region's changes have been worked out, and were staged unless there were none.
@@ -94,9 +135,9 @@ spec fn has_staged(id: RegionId) -> Bool {
   any changed_patches(region, changed_id, _, _) returned changes {
     region.id == id
       and changed_id == id
-      and (changes.is_empty()
+      and (changes.after.is_empty()
         or any WritingTurn.stage(_, target, staged) returned _ {
-          target.id == id and identical(staged, changes)
+          target.id == id and identical(staged, changes.after)
         })
   }
 }
@@ -124,15 +165,10 @@ fn lay_out(folder: Path, committed: Catalog, stroke: Stroke) -> List<Coat> {
   })
 }
 
-fn changed_patches(
-  region: Region,
-  id: RegionId,
-  stroke: Stroke,
-  coats: [Coat],
-) -> Map<Slot, Patch> {
+fn changed_patches(region: Region, id: RegionId, stroke: Stroke, coats: [Coat]) -> Changes {
   // A patch is rewritten only if it differs from the one that's saved, or is lost and made blank.
   claim if succeeds {
-    every slot, changed in result {
+    every slot, changed in result.after {
       (any Region.patch(_, read_slot) returned saved { read_slot == slot and saved != changed })
         or (changed.has_no_paint()
           and any Region.patch(_, read_slot) failed _ { read_slot == slot })
@@ -147,17 +183,19 @@ fn changed_patches(
     }
   }
 
-  var changes = Map<Slot, Patch>()
+  var changes = Changes {}
   for slot in Set.of(coats.flat_map(coat => coat.masks.get(id)?.keys() else [])) {
     before = region.patch(slot) catch Damaged(damage) {
       if not stroke.gives_up(id.patch(slot).area()) { fail damage }
-      changes[slot] = Patch.blank()
+      changes.after[slot] = Patch.blank()
       continue
     }
 
     var after = copy before
     for coat in coats { after.paint(coat.mask(id.patch(slot)), coat.tile) }
-    if after != before { changes[slot] = after }
+    if after == before { continue }
+    changes.before[slot] = before
+    changes.after[slot] = after
   }
 
   changes

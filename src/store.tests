@@ -89,8 +89,8 @@ test "a stroke rewrites only the patches in which a cell changed" {
 
   before = copy Fs.files
   expect apply("map", floor) == :landed(3, 1, 1)
-  changed = before.keys().filter(name => Fs.files[name] != before[name])
-  expect changed.sorted() == ["map/catalog", "map/region.0.0.0"]
+  changed = Fs.files.keys().filter(name => before.get(name) != Fs.files[name])
+  expect changed.sorted() == ["map/catalog", "map/region.0.0.0", "map/stroke.3"]
 
   after = copy Fs.files
   expect apply("map", floor) == :unchanged

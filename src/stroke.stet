@@ -3,6 +3,7 @@ import ./coat { Coat }
 import ./flood { flood }
 import ./footprint { Footprint }
 import ./grid { Area, PatchId, Point, RegionId, Span }
+import ./history { Word }
 import ./patch { Patch }
 import ./segment
 import ./tiles { Tile, blank }
@@ -12,6 +13,15 @@ pub type Stroke =
   | block(tile: Tile, area: Area)
   | room(wall: Tile, floor: Tile, area: Area)
   | fill(tile: Tile, start: Point)
+
+pub fn Stroke.word(self) -> Word {
+  match self {
+    :line(_, _) => :paint
+    :block(_, _) => :block
+    :room(_, _, _) => :room
+    :fill(_, _) => :fill
+  }
+}
 
 // Fails if the stroke is too large. A fill's size depends on the map, so it's left to its coat.
 pub fn Stroke.footprint(self) -> Footprint {

@@ -14,6 +14,10 @@ fn printed(area: Area = sketched_area) -> List<u8> {
 
 fn usages() -> List<Usage> { survey("map", catalog.begin_reading("map").catalog) }
 
+fn kept_strokes() -> Size {
+  catalog.begin_reading("map").catalog.intact_history("map").kept.size
+}
+
 test "tidying changes no cell, and leaves no waste" (first: Sketches, second: Sketches) {
   catalog.create("map")
   for session in [first, second] {
@@ -27,7 +31,7 @@ test "tidying changes no cell, and leaves no waste" (first: Sketches, second: Sk
     expect report.tidied.map(usage => usage.wasted_bytes)
       == waste.filter(bytes => bytes > 0).sorted().reversed()
     expect usages().all(usage => usage.wasted_bytes == 0)
-    expect Fs.files.size == 1 + usages().size
+    expect Fs.files.size == 1 + usages().size + kept_strokes()
   }
 }
 
@@ -37,7 +41,7 @@ test "more regions than there are commits are tidied in batches" {
   for tile in "ab".bytes { _ = store.apply("map", :line(tile, [west, east])) }
 
   expect tidy("map", min_waste: 1).tidied.size == 67
-  expect usages().all(usage => usage.wasted_bytes == 0) and Fs.files.size == 1 + 67
+  expect usages().all(usage => usage.wasted_bytes == 0) and Fs.files.size == 1 + 67 + 2
   expect printed(Area.between(west, east)) == "{"b".repeat(67 * 512)}\n".bytes
 }
 

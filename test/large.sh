@@ -13,10 +13,10 @@ expect_equal "$("$PROGRAM" map room $world)" 'stroke 1: 391,876 patches in 1,600
 expect_equal "$("$PROGRAM" map fill o 0,0)" 'stroke 2: 391,876 patches in 1,600 regions'
 expect_equal "$("$PROGRAM" map show $world | tr -cd o | wc -c)" $((19998 * 19998))
 
-# A small stroke touches one region's file, and the catalog.
+# A small stroke touches one region's file and the catalog, and adds a file of its own.
 cksum map/* > before
 expect_equal "$("$PROGRAM" map paint x 0,0)" 'stroke 3: 1 patch in 1 region'
-expect_equal "$(cksum map/* | grep -cvxFf before)" 2
+expect_equal "$(cksum map/* | grep -cvxFf before)" 3
 
 cells=$("$PROGRAM" map show $world | cksum)
 "$PROGRAM" map tidy > tidied
