@@ -50,8 +50,12 @@ fn repeats_at(tiles: [Tile], at: Size) -> Size {
     at > 0 and tiles[at..at + result] == repeated_byte(tiles[at - 1], result)
   }
 
-  if at == 0 { return 0 }
+  if at == 0 or tiles[at] != tiles[at - 1] { return 0 }
   ahead = tiles[at..].first_items(max_repeats)
+
+  // Plain ground is common, and is much quicker to compare whole.
+  run = [tiles[at - 1]; max_repeats]
+  if ahead == run[..ahead.size] { return ahead.size }
   ahead.find_where(tile => tile != tiles[at - 1]) else ahead.size
 }
 
