@@ -5,6 +5,7 @@ import ./catalog { Catalog, WritingTurn }
 import ./grid { RegionId, Slot }
 import ./patch { Patch }
 import ./region { Region }
+import ./stroke_file
 
 // Each commit writes the whole catalog, so a long list of regions is tidied in this many batches.
 const max_commits = 64
@@ -12,7 +13,7 @@ const max_commits = 64
 pub data Usage { id: RegionId, file_bytes: Size, wasted_bytes: Size }
 
 pub data Report {
-  leftovers: Int,       // How many files were removed that the catalog didn't name.
+  leftovers: Int,       // How many region files were removed that the catalog didn't name.
   tidied: List<Usage>,  // As they were beforehand, in the order that they were tidied.
 }
 
@@ -62,6 +63,7 @@ pub fn tidy(folder: Path, min_waste: Size, limit: Size? = none) -> Report {
 
   // Nor does it remove one, since leftovers are all that it removes.
   claim never uses region.remove_file except [remove_leftovers]
+  claim never uses stroke_file.remove_file except [remove_forgotten_strokes]
 
   // It changes a region only by copying it, and copies just those that were chosen, in their order.
   claim never uses WritingTurn.stage except [copy_region]
@@ -94,8 +96,9 @@ pub fn tidy(folder: Path, min_waste: Size, limit: Size? = none) -> Report {
   // The survey fails if a live file is missing or cut short. A leftover may then be the best copy.
   regions = survey(folder, turn.catalog)
 
-  // This needs no free space, so it has to come before the copying, which does.
+  // These need no free space, so they have to come before the copying, which does.
   leftovers = remove_leftovers(turn)
+  remove_forgotten_strokes(turn)
 
   tidied = choose(regions, min_waste, limit else regions.size)
   for batch in tidied.chunks(tidied.size / max_commits + 1) {
@@ -175,4 +178,18 @@ fn remove_leftovers(turn: WritingTurn) -> Int {
   }
 
   removed
+}
+
+// This also removes the file of a stroke that was cut short.
+fn remove_forgotten_strokes(turn: WritingTurn) {
+  // A file that the history needs is never removed.
+  claim before stroke_file.remove_file(folder, number) {
+    folder == turn.folder and not turn.catalog.keeps(number)
+  }
+
+  history = turn.catalog.history else return  // If it's damaged, there's no telling what it needs.
+  for name in io.list_names(turn.folder) {
+    number = stroke_file.parse_file_name(name) else continue
+    if not history.keeps(number) { stroke_file.remove_file(turn.folder, number) }
+  }
 }

@@ -135,6 +135,22 @@ test "only region files that the catalog doesn't name are removed, even from a f
   expect io.list_names("map") == kept
 }
 
+test "only the files of strokes that aren't kept are removed, even from a full disk" {
+  catalog.create("map")
+  for n in 0..103 {
+    _ = store.apply("map", :line("ab"[n % 2], [Point { x: 0, y: 0 }]))
+  }
+
+  for name in ["stroke.104", "stroke.1.txt"] { io.save("map/{name}", "not a stroke") }
+  expected = Fs.files.keys().filter(name => {
+    name is not "map/stroke.1" | "map/stroke.2" | "map/stroke.3" | "map/stroke.104"
+  })
+
+  Fs.free_bytes = 0
+  expect tidy("map", min_waste: 1, limit: 0) == Report { leftovers: 0, tidied: [] }
+  expect Fs.files.keys().sorted() == expected.sorted() and expected.size == 3 + 100
+}
+
 test "nothing is removed while a live file is missing" {
   catalog.create("map")
   _ = store.apply("map", :line('#', [Point { x: 0, y: 0 }]))

@@ -44,4 +44,5 @@ done
 
 "$PROGRAM" map paint x 0,0 > reported
 "$PROGRAM" map tidy > reported
-[ "$(ls -A map | grep -cv '^stroke\.')" -eq 13 ] || fail "files were left behind: $(ls -A map)"
+kept=$("$PROGRAM" map history | wc -l)
+[ "$(ls -A map | wc -l)" -eq $((13 + kept)) ] || fail "files were left behind: $(ls -A map)"
