@@ -8,7 +8,7 @@ import crc
 import file_trees
 import io
 import ./grid { RegionId, Slot }
-import ./history { Entry, History }
+import ./history { Direction, Entry, History }
 import ./patch { Patch }
 import ./region { Head, Region }
 import ./stroke_file { Writer }
@@ -204,6 +204,16 @@ pub fn WritingTurn.count_stroke(edit self, entry: Entry?) {
   @draft.strokes += 1
   if entry is none or @draft.history is none { @draft.history = History() }
   if entry is some(added) and edit @draft.history is some(history) { history.add(added) }
+}
+
+// Marks strokes as undone or redone in the draft, and returns them in that order.
+pub fn WritingTurn.travel(edit self, direction: Direction, count: Int) -> List<Entry> {
+  require count > 0
+
+  var history = @draft.intact_history(@folder)
+  strokes = history.travel(direction, count)
+  @draft.history = history
+  strokes
 }
 
 // Makes all that has been staged live, at once.

@@ -9,6 +9,8 @@ pub type Command =
   | block(tile: TileName, corner: Point, opposite: Point)  // paint a solid rectangle
   | room(corner: Point, opposite: Point, RoomTiles)  // stamp a floor with a wall around it
   | fill(tile: TileName, start: Point)  // flood the like cells that are joined to one
+  | undo(n: Count?)  // take back the latest stroke that stands, or the latest N
+  | redo(n: Count?)  // put back the oldest undone stroke, or the oldest N
   | history  // list the strokes that are kept, newest first
   | show(corner: Point, opposite: Point)  // print an area
   | info  // count the strokes, and list each region's size and waste
@@ -28,6 +30,22 @@ pub RoomTiles is cli.Cli { wall as "--wall TILE", floor as "--floor TILE" }
 
 pub data TidyOptions {
   regions: Size?,  // stop after this many
+}
+
+pub data Count { strokes: Int } where strokes > 0
+
+pub Count is Shown, FromText {
+  misfit = "must be a whole number of 1 or more"
+
+  fn text(self) -> Text { "{@strokes}" }
+
+  fn read(text: Str) -> Count? {
+    if text.is_empty() or not text.bytes.all(byte => byte.is_digit()) { return none }
+
+    // A number that overflows isn't mistyped. Like the largest Int, it's more than any history has.
+    strokes = text.to_int() else Int.max_value()
+    if strokes > 0 { Count { strokes } } else { none }
+  }
 }
 
 // A tile is typed as itself, except that a space is the word "blank".

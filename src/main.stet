@@ -2,15 +2,17 @@
 import cli
 import io
 import ./catalog { FolderError }
-import ./command { Command }
+import ./command { Command, Count }
 import ./flood { NotEnclosed }
 import ./footprint { TooLarge }
 import ./grid { Area }
+import ./history { Direction, TooFew }
 import ./region
 import ./store
 import ./stroke { Stroke }
 import ./stroke_file
 import ./tidy
+import ./undo
 
 // The map's files are changed in no other way, so the claims about these calls cover the program.
 claim never uses files except [
@@ -31,7 +33,10 @@ claim never uses region.Region.stage except [catalog.WritingTurn.stage]
 claim never uses catalog.commit except [catalog.WritingTurn.commit]
 
 // After a failed commit, a turn can't tell which catalog is live, so it changes nothing more.
-claim before region.Region.stage(_, _) inside store.apply, tidy.tidy { catalog.commit never failed }
+claim before region.Region.stage(_, _) inside store.apply, tidy.tidy, undo.travel {
+  catalog.commit never failed
+}
+
 claim before region.remove_file(_, _, _) inside tidy.tidy { catalog.commit never failed }
 
 // Only tidying removes files, and only once the catalog that it goes by is known to be durable.
@@ -94,7 +99,7 @@ fn play_line(folder: Path, line: Str, prefix: LogLine) -> u8 {
 // Runs a command, reports any failure after `prefix`, and returns the exit code.
 fn attempt(folder: Path, command: Command, prefix: LogLine) -> u8 {
   run(folder, command) catch e {
-    is_refusal = e is NotEnclosed(_) | TooLarge(_) | FolderError(_) | AlreadyPlaying(_)
+    is_refusal = e is NotEnclosed(_) | TooLarge(_) | TooFew(_) | FolderError(_) | AlreadyPlaying(_)
     return io.report(if is_refusal { refused } else { file_failed }, "{prefix}: {e}")
   }
 
@@ -108,6 +113,8 @@ fn run(folder: Path, command: Command) {
     :block(name, a, b) => draw(folder, :block(name.tile, Area.between(a, b)))
     :room(a, b, tiles) => draw(folder, :room(tiles.wall.tile, tiles.floor.tile, Area.between(a, b)))
     :fill(name, start) => draw(folder, :fill(name.tile, start))
+    :undo(count) => travel(folder, :undo, count)
+    :redo(count) => travel(folder, :redo, count)
     :history => show_history(folder)
     :show(a, b) => show(folder, Area.between(a, b))
     :info => show_usage(folder)
@@ -118,12 +125,20 @@ fn run(folder: Path, command: Command) {
 
 fn draw(folder: Path, stroke: Stroke) {
   match store.apply(folder, stroke) {
-    :landed(number, patches, regions) => {
-      patch_count = patches.with_noun("patch", "patches")
-      say("stroke {number}: {patch_count} in {regions.with_noun("region", "regions")}")
-    }
+    :landed(number, patches, regions) => say(summary(number, patches, regions))
     :unchanged => say("no change")
   }
+}
+
+fn travel(folder: Path, direction: Direction, count: Count?) {
+  for entry in undo.travel(folder, direction, count?.strokes else 1) {
+    say("{direction.past} {summary(entry.number, entry.patches, entry.regions)}")
+  }
+}
+
+fn summary(number: Int, patches: Int, regions: Int) -> Text {
+  patch_count = patches.with_noun("patch", "patches")
+  "stroke {number}: {patch_count} in {regions.with_noun("region", "regions")}"
 }
 
 fn show(folder: Path, area: Area) {

@@ -216,7 +216,7 @@ pub fn picture_of(folder: Path, area: Area) -> Picture {
   picture
 }
 
-fn open_region(folder: Path, committed: Catalog, id: RegionId) -> Region {
+pub fn open_region(folder: Path, committed: Catalog, id: RegionId) -> Region {
   claim if succeeds {
     identical(result.folder, folder)
       and result.id == id
