@@ -76,6 +76,62 @@ fn Model.room(edit self, wall: u8, floor: u8, area: Area) {
   }
 }
 
+// A plain history, which keeps the whole map from before and after each stroke.
+pub data Game {
+  map: Model = Model {},
+  strokes: Int = 0,
+  standing: List<Past> = [],  // The newest is last.
+  undone: List<Past> = [],    // The oldest is last.
+}
+
+pub data Past { number: Int, word: Text, before: Model, after: Model }
+
+// Returns false if the stroke is refused.
+pub fn Game.apply(edit self, stroke: Stroke) -> Bool {
+  before = copy @map
+  if not @map.apply(stroke) { return false }
+  if @map == before { return true }
+
+  word = match stroke {
+    :line(_, _) => "paint"
+    :block(_, _) => "block"
+    :room(_, _, _) => "room"
+    :fill(_, _) => "fill"
+  }
+
+  @strokes += 1
+  @undone.clear()
+  @standing.push(Past { number: @strokes, word, before, after: @map })
+  if @standing.size == 101 { _ = @standing.remove(0) }
+  true
+}
+
+pub fn Game.undo(edit self) -> Past? {
+  past = try @standing.pop()
+  @map = past.before
+  @undone.push(past)
+  past
+}
+
+pub fn Game.redo(edit self) -> Past? {
+  past = try @undone.pop()
+  @map = past.after
+  @standing.push(past)
+  past
+}
+
+// Its number and word, the corners around what it changed, and how many patches and regions.
+pub fn Past.describe(self) -> Text {
+  painted = @before.cells.keys() + @after.cells.keys()
+  cells = painted.filter(cell => @before.at(cell) != @after.at(cell))
+  (xs, ys) = (cells.map(cell => cell.x).sorted(), cells.map(cell => cell.y).sorted())
+  counts = [32, 512].map(side => {
+    Set.of(cells.map(cell => (cell.x.floor_div(side), cell.y.floor_div(side)))).size
+  })
+
+  "{@number} {@word} {xs[0]},{ys[0]} {xs[xs.size - 1]},{ys[ys.size - 1]} {counts[0]} {counts[1]}"
+}
+
 // A stroke to generate. It has few tiles and stays near the origin, so that strokes overlap. Four
 // regions meet there, and it reaches four patches of each.
 pub type Sketch =
