@@ -4,11 +4,13 @@ import io
 import system { FakeDisk }
 import ./catalog
 import ./grid { Area, Point }
-import ./model { Ink, Model }
+import ./history { Direction, TooFew }
+import ./model { Game, Ink }
 import ./region
 import ./store
 import ./stroke { Stroke }
 import ./tidy
+import ./undo
 
 with Fs, Disk, FileInfo, FileControl = FakeDisk.new()
 
@@ -45,14 +47,14 @@ type Column = Int where -4 <= it < 4
 const row = Area.between(Point { x: -4, y: 0 }, Point { x: 3, y: 0 })
 
 // Erasing a half of the row leaves its region's file behind, and a copy may still be using that.
-type Step = paint(Ink, Column, Column) | erase_half(Column) | tidy | back_up
+type Step = paint(Ink, Column, Column) | erase_half(Column) | travel(Direction) | tidy | back_up
 type Steps = List<(u8, Step)> where it.size <= 12
 
 fn Step.stroke(self) -> Stroke? {
   match self {
     :paint(ink, from, to) => :line(ink.tile, [at(from, 0), at(to, 0)])
     :erase_half(x) => :line(' ', if x < 0 { [at(-4, 0), at(-1, 0)] } else { [at(0, 0), at(3, 0)] })
-    :tidy | :back_up => none
+    :travel(_) | :tidy | :back_up => none
   }
 }
 
@@ -64,7 +66,7 @@ fn files_in(folder: Path) -> List<(Text, List<u8>)> {
 
 test "whatever is done to one map, its linked copies keep every byte" (steps: Steps) {
   floor = Stroke.block('.', row)
-  var maps: List<Model> = [Model {}]
+  var maps: List<Game> = [Game {}]
   expect maps[0].apply(floor)
   catalog.create(map_folder(0))
   _ = store.apply(map_folder(0), floor)
@@ -75,6 +77,10 @@ test "whatever is done to one map, its linked copies keep every byte" (steps: St
     if step.stroke() is some(stroke) {
       expect maps[chosen].apply(stroke)
       _ = store.apply(map_folder(chosen), stroke)
+    } else if step is :travel(direction) {
+      past = if direction is :undo { maps[chosen].undo() } else { maps[chosen].redo() }
+      strokes = undo.travel(map_folder(chosen), direction, 1) catch TooFew(_) { [] }
+      expect strokes.first()?.number == past?.number
     } else if step is :tidy {
       _ = tidy.tidy(map_folder(chosen), min_waste: 1)
     } else {
@@ -83,7 +89,7 @@ test "whatever is done to one map, its linked copies keep every byte" (steps: St
     }
 
     for n, files in before { expect n == chosen or files_in(map_folder(n)) == files }
-    for n, plain in maps { expect printed(map_folder(n), row) == plain.printed(row) }
+    for n, plain in maps { expect printed(map_folder(n), row) == plain.map.printed(row) }
   }
 }
 

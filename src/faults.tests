@@ -8,6 +8,7 @@ import server/scenarios {
 import ./main
 
 const show = "map show -6,-4 6,4"
+const history = "map history"
 
 // A map whose four regions have live patches and gaps between them.
 fn with_used_map(scene: fn()) {
@@ -22,7 +23,7 @@ fn with_used_map(scene: fn()) {
 
 test "whatever fails, a stroke is in all of its regions or in none" with scenarios {
   stroke = each("fill '~' 0,0", "block blank -5,-3 0,3")  // The second erases two whole regions.
-  with_used_map(() => check_all_or_nothing("map {stroke}", reads: [show]))
+  with_used_map(() => check_all_or_nothing("map {stroke}", reads: [show, history]))
 }
 
 test "whatever fails, a stroke that starts a new region lands whole" with scenarios {
@@ -71,6 +72,7 @@ test "a stroke that exits with 3 has changed nothing, unless it says that it may
     cells = run_command("map show -1,0 0,0").stdout
     has_landed = run_command("map info").stdout.starts_with("3 strokes")
     expect cells == if has_landed { "xx\n" } else { ",,\n" }
+    expect run_command(history).stdout.starts_with("stroke 3") == has_landed
     if result.exit_code == 0 {
       expect has_landed
     } else {
@@ -81,7 +83,7 @@ test "a stroke that exits with 3 has changed nothing, unless it says that it may
 }
 
 test "whatever fails, tidying changes no cell" with scenarios {
-  with_used_map(() => check_all_or_nothing("map tidy", reads: [show]))
+  with_used_map(() => check_all_or_nothing("map tidy", reads: [show, history]))
 }
 
 test "whatever fails, a new map is made or can be made again" with scenarios {
@@ -120,5 +122,79 @@ test "whatever fails, a session keeps each stroke that it reported, and at most 
     reported = simulate(() => run_command("map play", input: session)).stdout.count("stroke ")
     power_loss()
     expect after_strokes[reported..].first_items(2).has(run_command("map show -1,0 0,0").stdout)
+  })
+}
+
+fn succeed(command: Str) -> Text {
+  result = run_command("map {command}")
+  expect result.exit_code == 0
+  result.stdout
+}
+
+test "whatever fails, an undo or redo lands for all of its strokes and regions, or for none"
+    with scenarios {
+  word = each("undo", "redo")
+  with_used_map(() => {
+    _ = succeed("block blank -5,-3 0,3")  // This erases two whole regions.
+    if word == "redo" { _ = succeed("undo 2") }
+    check_all_or_nothing("map {word} 2", reads: [show, history])
+  })
+}
+
+test "whatever fails, an undo over linked regions lands whole, and not in the backup"
+    with scenarios {
+  with_used_map(() => {
+    _ = succeed("paint x -1,0 0,0")
+    link_backup()
+    check_all_or_nothing("map undo 2", reads: [show, history, show_backup, "backup history"])
+  })
+}
+
+test "an undo and another command at once act as if one ran after the other" with scenarios {
+  set_time_limit(120s)
+  other = each("map undo", "map redo", "map paint x -1,0 1,0", "map tidy", history, show)
+  with_used_map(() => check_concurrent("map undo", other, reads: [show, history]))
+}
+
+test "several players undo at once, and each takes back a different stroke" with scenarios {
+  with_used_map(() => {
+    replies = simulate(only: [], () => tasks.map_index(3, _ => run_command("map undo").stdout))
+    expect replies.sorted() == [""] + [1, 2].map(n => "undid stroke {n}: 4 patches in 4 regions\n")
+    expect succeed("show -1,0 0,0") == "  \n"
+  })
+}
+
+const wavering = "undo\npaint 3 -1,0 0,0\ntidy\nundo\nredo\n"
+
+// After each line of that which prints a stroke, the tile on the two cells with each kept stroke
+// standing in turn, and how many do stand.
+const after_wavering: List<(Text, Int)> = [
+  (" .,", 2),
+  (" .,", 1),
+  (" .3", 2),
+  (" .3", 1),
+  (" .3", 2),
+]
+
+test "whatever fails, a session keeps what it reported, and its history agrees with its cells"
+    with scenarios {
+  with_used_map(() => {
+    reported = simulate(() => run_command("map play", input: wavering)).stdout.count("stroke ")
+    power_loss()
+    standing = 2 - succeed("history").count("(undone)")
+    cells = succeed("show -1,0 0,0")
+
+    // Go through the whole history, after tidying has taken what it will.
+    _ = succeed("tidy")
+    if standing > 0 { _ = succeed("undo {standing}") }
+    var tiles = ""
+    for step in 0..=2 {
+      if step > 0 { _ = succeed("redo") }
+      shown = succeed("show -1,0 0,0")
+      expect shown[0] == shown[1] and (step != standing or shown == cells)
+      tiles.add(shown[..1])
+    }
+
+    expect after_wavering[reported..].first_items(2).has((tiles, standing))
   })
 }
