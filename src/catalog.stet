@@ -54,7 +54,7 @@ pub data DamagedHistory { file: Text }
 
 pub DamagedHistory is Shown {
   fn text(self) -> LogLine {
-    "the history in {@file} is damaged; the next stroke will start a new one"
+    "{@file} has a damaged history; the next stroke will start a new one"
   }
 }
 

@@ -66,6 +66,16 @@ test "an old map takes new strokes, and keeps its other cells" with scenarios {
   })
 }
 
+test "an old map's new strokes can be undone, and its old ones can't" with scenarios {
+  with_old_map(() => {
+    erased = output("block blank -9000,-9000 9000,9000")
+    _ = output("tidy")
+    expect run_command("map undo 2").exit_code == 1
+    expect output("undo") == "undid {erased}"
+    expect_old_cells()
+  })
+}
+
 test "tidying an old map changes no cell" with scenarios {
   with_old_map(() => {
     expect output("tidy").lines() == [
