@@ -150,6 +150,7 @@ pub fn WritingTurn.stage(edit self, take region: Region, changes: Map<Slot, Patc
   proved require @has_committed(region) or not @catalog.names(region.id, region.generation)
 
   claim @folder == old @folder and identical(@catalog, old @catalog)
+  claim @draft.strokes == old @draft.strokes and identical(@draft.history, old @draft.history)
   claim Region.stage.calls.size <= 1
   claim before Region.stage(staged, patches) {
     identical(staged, old region) and identical(patches, changes)
@@ -201,6 +202,10 @@ pub fn WritingTurn.count_stroke(edit self, entry: Entry?) {
     history: @draft.history,
   })
 
+  claim @draft.history is some(history)
+    and history.standing == history.kept.size
+    and history.kept.last() == entry
+
   @draft.strokes += 1
   if entry is none or @draft.history is none { @draft.history = History() }
   if entry is some(added) and edit @draft.history is some(history) { history.add(added) }
@@ -209,6 +214,15 @@ pub fn WritingTurn.count_stroke(edit self, entry: Entry?) {
 // Marks strokes as undone or redone in the draft, and returns them in that order.
 pub fn WritingTurn.travel(edit self, direction: Direction, count: Int) -> List<Entry> {
   require count > 0
+
+  // It changes nothing but how many strokes stand, so it takes no number and forgets nothing.
+  claim @folder == old @folder and identical(@catalog, old @catalog)
+  claim identical(@draft, Catalog { ..old @draft, history: @draft.history })
+  claim if succeeds {
+    (old @draft).history is some(before)
+      and @draft.history is some(after)
+      and after.has_traveled(before, direction, count, result)
+  }
 
   var history = @draft.intact_history(@folder)
   strokes = history.travel(direction, count)

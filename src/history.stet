@@ -64,14 +64,7 @@ pub fn History.travel(edit self, direction: Direction, count: Int) -> List<Entry
     == (count > if direction is :undo { old @standing } else { @kept.size - old @standing })
   claim if fails { @standing == old @standing }
 
-  // Undo takes the latest that stand, newest first. Redo takes the next ones, oldest first.
-  claim if succeeds and direction is :undo {
-    @standing == old @standing - count and result == @kept[@standing..old @standing].reversed()
-  }
-
-  claim if succeeds and direction is :redo {
-    @standing == old @standing + count and result == @kept[old @standing..@standing]
-  }
+  claim if succeeds { @has_traveled(old self, direction, count, result) }
 
   from = @standing
   available = if direction is :undo { from } else { @kept.size - from }
@@ -79,4 +72,21 @@ pub fn History.travel(edit self, direction: Direction, count: Int) -> List<Entry
 
   @standing = if direction is :undo { from - count } else { from + count }
   if direction is :undo { @kept[@standing..from].reversed() } else { copy @kept[from..@standing] }
+}
+
+// Undo takes the latest strokes that stand, newest first. Redo takes the next ones, oldest first.
+pub spec fn History.has_traveled(
+  self,
+  from: History,
+  direction: Direction,
+  count: Int,
+  strokes: [Entry],
+) -> Bool {
+  @kept == from.kept
+    and strokes.size == count
+    and @standing == from.standing + (if direction is :undo { -count } else { count })
+    and every i, stroke in strokes {
+      @kept.get(if direction is :undo { from.standing - 1 - i } else { from.standing + i })
+        == stroke
+    }
 }

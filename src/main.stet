@@ -31,6 +31,14 @@ claim never uses files except [
 // A map is only written by whoever has its lock.
 claim never uses region.Region.stage except [catalog.WritingTurn.stage]
 claim never uses catalog.commit except [catalog.WritingTurn.commit]
+claim never uses stroke_file.Writer.add except [store.apply]
+claim never uses stroke_file.Writer.finish except [store.apply]
+
+claim never uses stroke_file.remove_file except [
+  stroke_file.Writer.add,
+  stroke_file.Writer.finish,
+  tidy.tidy,
+]
 
 // After a failed commit, a turn can't tell which catalog is live, so it changes nothing more.
 claim before region.Region.stage(_, _) inside store.apply, tidy.tidy, undo.travel {
@@ -39,8 +47,16 @@ claim before region.Region.stage(_, _) inside store.apply, tidy.tidy, undo.trave
 
 claim before region.remove_file(_, _, _) inside tidy.tidy { catalog.commit never failed }
 
-// Only tidying removes files, and only once the catalog that it goes by is known to be durable.
+claim before stroke_file.remove_file(_, _) inside store.apply, tidy.tidy {
+  catalog.commit never failed
+}
+
+// A file is removed only once the catalog that has no need of it is known to be durable.
 claim before region.remove_file(_, _, _) inside tidy.tidy { catalog.begin_writing returned _ }
+
+claim before stroke_file.remove_file(_, _) inside store.apply, tidy.tidy {
+  catalog.begin_writing returned _
+}
 
 // The exit codes.
 const refused: u8 = 1

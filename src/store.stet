@@ -12,6 +12,7 @@ import ./patch { Patch }
 import ./picture { Picture }
 import ./region { Damaged, Region }
 import ./stroke { Stroke }
+import ./stroke_file { Writer }
 
 // A fill may cross more regions than a process can have files open.
 const max_open_regions = 128
@@ -44,6 +45,19 @@ pub fn apply(folder: Path, stroke: Stroke) -> Outcome {
     last changed_patches(compared, _, _, _) returned changes
       and identical(compared, region)
       and identical(changes.after, staged)
+  }
+
+  // Its own file is one that the history doesn't need yet, and is whole before the commit.
+  claim before Writer.add(file, _, _, _) { is_next(file) and catalog.commit never called }
+  claim before Writer.finish(file) { is_next(file) and catalog.commit never called }
+  claim before catalog.commit(_, _) { Writer.add never failed and Writer.finish returned _ }
+
+  // Its entry in the history leads to that file.
+  claim before WritingTurn.commit(_) { WritingTurn.count_stroke.calls.size == 1 }
+  claim before WritingTurn.count_stroke(turn, counted) {
+    counted is not some(entry)
+      or (entry.number == turn.catalog.strokes + 1
+        and any Writer.finish(_) returned index { entry.index == index })
   }
 
   // It gives up a region only if that's lost, and it erases every cell there.
@@ -130,15 +144,29 @@ fn Changes.stretch(self, bounds: Area?, id: RegionId) -> Area? {
   stretched
 }
 
-// The region's changes have been worked out, and were staged unless there were none.
+spec fn is_next(file: Writer) -> Bool {
+  any catalog.begin_writing(_) returned turn {
+    file.folder == turn.folder
+      and file.number == turn.catalog.strokes + 1
+      and not turn.catalog.keeps(file.number)
+  }
+}
+
+// The region's changes have been worked out, and were staged and kept unless there were none.
 spec fn has_staged(id: RegionId) -> Bool {
   any changed_patches(region, changed_id, _, _) returned changes {
     region.id == id
       and changed_id == id
       and (changes.after.is_empty()
-        or any WritingTurn.stage(_, target, staged) returned _ {
+        or (any WritingTurn.stage(_, target, staged) returned _ {
           target.id == id and identical(staged, changes.after)
-        })
+        } and has_kept(id, changes)))
+  }
+}
+
+spec fn has_kept(id: RegionId, changes: Changes) -> Bool {
+  any Writer.add(_, added, before, after) returned _ {
+    added == id and identical(before, changes.before) and identical(after, changes.after)
   }
 }
 
@@ -173,6 +201,21 @@ fn changed_patches(region: Region, id: RegionId, stroke: Stroke, coats: [Coat]) 
         or (changed.has_no_paint()
           and any Region.patch(_, read_slot) failed _ { read_slot == slot })
     }
+  }
+
+  // What's kept for undoing a change is the patch that was saved, unless that was lost.
+  claim if succeeds {
+    every slot, _ in result.after {
+      if result.before.get(slot) is some(kept) {
+        any Region.patch(_, read_slot) returned saved { read_slot == slot and saved == kept }
+      } else {
+        any Region.patch(_, read_slot) failed _ { read_slot == slot }
+      }
+    }
+  }
+
+  claim if succeeds {
+    every slot, _ in result.before { result.after.has(slot) }
   }
 
   // It gets past a patch that it can't read only if that's damage, and it erases every cell there.

@@ -41,8 +41,18 @@ pub fn parse_file_name(name: Str) -> Size? {
   if file_name(number) == name { number } else { none }
 }
 
+// No two strokes share a file.
+pub proof fn each_stroke_has_its_own_file(a: Size, b: Size) {
+  claim if file_name(a) == file_name(b) { a == b }
+}
+
 // This needs no sync, since a file that a power cut brings back is only a leftover.
-pub fn remove_file(folder: Path, number: Size) { io.remove(path(folder, number), durable: false) }
+pub fn remove_file(folder: Path, number: Size) {
+  claim before io.remove(removed, _) { removed == path(folder, number) }
+  claim never uses files except [io.remove]
+
+  io.remove(path(folder, number), durable: false)
+}
 
 // Writes a region at a time, so that a large stroke's patches are never all in memory.
 pub type Writer {
@@ -52,18 +62,32 @@ pub type Writer {
   file: io.File?,  // It's made by the first write, so a stroke that changes nothing leaves none.
   index: Index,
 }
+  claim if @file is some(file) { file.name == path(@folder, @number).display() }
 
 pub fn Writer.new(folder: Path, number: Size, permissions_of: Path) -> Writer {
   Writer { folder, number, permissions_of, file: none, index: Index { regions: Map() } }
 }
 
 pub fn Writer.add(edit self, id: RegionId, before: Map<Slot, Patch>, after: Map<Slot, Patch>) {
+  claim @folder == old @folder and @number == old @number
+  claim never uses files except [Writer.append]
+
   sides = Sides { before: @append(encode(before)), after: @append(encode(after)) }
   @index.regions[id] = sides
 }
 
 // Returns where the index is. The file and its name are durable by then.
 pub fn Writer.finish(take self) -> Blob {
+  claim never uses files except [Writer.append, io.File.sync, io.sync]
+  claim before Writer.append(_, _) { io.File.sync never called }
+  claim if succeeds {
+    any io.File.sync(file) returned _ { file.name == path(old @folder, old @number).display() }
+  }
+
+  claim if succeeds {
+    any io.sync(synced) returned _ { synced == old @folder }
+  }
+
   index = @append(bytes.encode(@index))
   file = @file else panic("it has just been written to")
   file.sync()
@@ -72,6 +96,13 @@ pub fn Writer.finish(take self) -> Blob {
 }
 
 fn Writer.append(edit self, contents: [u8]) -> Blob {
+  // It touches just its own stroke's file, and can have opened that only by creating it.
+  claim @folder == old @folder and @number == old @number
+  claim never uses files except [files.read, remove_file, io.create_new, io.File.add]
+  claim before remove_file(folder, number) { folder == old @folder and number == old @number }
+  claim before io.create_new(created, _) { created == path(old @folder, old @number) }
+  claim before io.File.add(file, _) { file.name == path(old @folder, old @number).display() }
+
   if @file is none {
     // A stroke that failed may have left a file with this name, and a backup may share it.
     remove_file(@folder, @number)
@@ -84,17 +115,47 @@ fn Writer.append(edit self, contents: [u8]) -> Blob {
   Blob { extent, checksum: crc.crc32c(0, contents) }
 }
 
-fn encode(patches: Map<Slot, Patch>) -> List<u8> {
+fn encode(patches: Map<Slot, Patch>) -> List<u8> { bytes.encode(pack(patches)) }
+
+fn decode(encoded: [u8]) -> Map<Slot, Patch>? { unpack(try bytes.try_decode<Packed>(encoded)) }
+
+fn pack(patches: Map<Slot, Patch>) -> Packed {
+  claim result.stands_for(patches)
+
   var packed = Map<Slot, List<u8>>()
   for slot, patch in patches { packed[slot] = patch.pack() }
-  bytes.encode(Packed { patches: packed })
+  Packed { patches: packed }
 }
 
-fn decode(encoded: [u8]) -> Map<Slot, Patch>? {
-  saved = try bytes.try_decode<Packed>(encoded)
+fn unpack(saved: Packed) -> Map<Slot, Patch>? {
+  claim every original: Map<Slot, Patch> {
+    if saved.stands_for(original) { result == original }
+  }
+
   var patches = Map<Slot, Patch>()
-  for slot, packed in saved.patches { patches[slot] = try Patch.unpack(packed) }
+  for slot, packed in saved.patches {
+    invariant every other, _ in patches { saved.patches.has(other) }
+    invariant every original: Map<Slot, Patch> {
+      if saved.stands_for(original) {
+        every other, patch in original { _rest.has(other) or patches.get(other) == patch }
+      }
+    }
+
+    patches[slot] = try Patch.unpack(packed)
+  }
+
   patches
+}
+
+spec fn Packed.stands_for(self, patches: Map<Slot, Patch>) -> Bool {
+  (every slot, _ in @patches { patches.has(slot) }) and every slot, patch in patches {
+    @patches.get(slot) is some(packed) and patch.is_packed_as(packed)
+  }
+}
+
+// A region's patches read back from their bytes as they were.
+pub proof fn patches_read_back(patches: Map<Slot, Patch>) {
+  claim decode(encode(patches)) == patches
 }
 
 pub type StrokeFile { file: io.File, index: Index }

@@ -65,6 +65,10 @@ pub fn tidy(folder: Path, min_waste: Size, limit: Size? = none) -> Report {
   claim never uses region.remove_file except [remove_leftovers]
   claim never uses stroke_file.remove_file except [remove_forgotten_strokes]
 
+  // It leaves the history as it is.
+  claim never uses WritingTurn.count_stroke
+  claim never uses WritingTurn.travel
+
   // It changes a region only by copying it, and copies just those that were chosen, in their order.
   claim never uses WritingTurn.stage except [copy_region]
   claim before copy_region(_, id) {
