@@ -87,3 +87,22 @@ test "tidying an old map changes no cell" with scenarios {
     expect_old_cells()
   })
 }
+
+const files_with_history = embed "../test/maps/2027-01-history/"
+
+test "an old map's history can still be undone and redone" with scenarios {
+  scenarios.run(main.main, autostart: false, () => {
+    for (name, contents) in files_with_history { write_file("map/{name}", contents) }
+    expect output("history").lines() == [
+      "stroke 4: block at -2,0 -1,3 (undone)",
+      "stroke 3: paint at 3,1 3,1 (undone)",
+      "stroke 2: fill at -1,1 2,2",
+      "stroke 1: room at -2,0 3,3",
+    ]
+    expect output("show -2,1 3,1") == "#~~~~#\n"
+    for (command, row) in [("redo 2", "  ~~~+"), ("undo 3", "#....#"), ("undo", "      ")] {
+      _ = output(command)
+      expect output("show -2,1 3,1") == "{row}\n"
+    }
+  })
+}

@@ -42,6 +42,24 @@ for round in $(seq 10 69); do
   [ "$found" -eq "$cells" ] || fail "stroke $landed is in $found of $cells cells"
 done
 
+# Now kill sessions that undo and redo two strokes at a time, and tidy in between.
+for n in 1 2; do "$PROGRAM" map block $(((landed + n) % 10)) $area > reported; done
+landed=$((landed + 2))
+awk 'BEGIN { for (n = 0; n < 10000; n++) print "undo 2\ntidy\nredo 2" }' > script
+
+for round in $(seq 70 99); do
+  "$PROGRAM" map play < script > reported &
+  sleep "0.0$round"
+  kill -KILL $!
+  wait $! 2> /dev/null || [ $? = 137 ] || fail "the session ended before it was killed"
+
+  undone=$("$PROGRAM" map history | awk '/undone/ { n++ } END { print n + 0 }')
+  [ "$undone" = 0 ] || [ "$undone" = 2 ] || fail "$undone strokes are undone"
+  found=$("$PROGRAM" map show $area | tr -cd $(((landed - undone) % 10)) | wc -c)
+  [ "$found" -eq "$cells" ] || fail "the latest standing stroke is in $found of $cells cells"
+  [ "$undone" = 0 ] || "$PROGRAM" map redo 2 > reported
+done
+
 "$PROGRAM" map paint x 0,0 > reported
 "$PROGRAM" map tidy > reported
 kept=$("$PROGRAM" map history | wc -l)

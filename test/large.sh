@@ -24,3 +24,12 @@ expect_equal "$(wc -l < tidied)" 1600
 awk '{ print $6 }' tidied | sort -c -n -r
 expect_equal "$("$PROGRAM" map info | grep -c ' 0 wasted')" 1600
 expect_equal "$("$PROGRAM" map show $world | cksum)" "$cells"
+
+# One undo may have a file open for each of 100 strokes.
+seq 97 | awk '{ print "paint " $1 % 10 " 1,1" }' | "$PROGRAM" map play > painted
+expect_equal "$("$PROGRAM" map undo 100 | tail -n 1)" \
+  'undid stroke 1: 391,876 patches in 1,600 regions'
+expect_equal "$("$PROGRAM" map info)" '100 strokes, 0 regions'
+"$PROGRAM" map tidy > tidied
+expect_equal "$("$PROGRAM" map redo 3 | tail -n 1)" 'redid stroke 3: 1 patch in 1 region'
+expect_equal "$("$PROGRAM" map show $world | cksum)" "$cells"

@@ -30,3 +30,8 @@ expect_equal "$("$PROGRAM" map block x 0,0 32767,32767)" \
   'stroke 2: 1,048,576 patches in 4,096 regions'
 expect_equal "$("$PROGRAM" map block blank $low,$low $high,$high)" \
   'stroke 3: 1,113,088 patches in 8,128 regions'
+
+# Undo has no limit.
+expect_equal "$("$PROGRAM" map undo)" 'undid stroke 3: 1,113,088 patches in 8,128 regions'
+expect_equal "$("$PROGRAM" map show 32767,32767 32768,32767)" 'x '
+expect_equal "$("$PROGRAM" map show 2097151,3 2097152,3)" 'x '

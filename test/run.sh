@@ -31,6 +31,8 @@ for tile in x y z; do
   expect_exit 0 "$PROGRAM" keep paint $tile 0,0
   expect_text out ': 1 patch in 1 region'
 done
+expect_exit 0 "$PROGRAM" keep undo 4
+expect_text out 'undid stroke 2: 2 patches in 2 regions'
 expect_exit 0 "$PROGRAM" keep tidy
 cksum backup/* | diff before -
 
