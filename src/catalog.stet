@@ -205,6 +205,9 @@ pub fn WritingTurn.count_stroke(edit self, entry: Entry?) {
   claim @draft.history is some(history)
     and history.standing == history.kept.size
     and history.kept.last() == entry
+  claim if entry is some(added) and (old @draft).history is some(before) {
+    @draft.history is some(after) and after.has_added(before, added)
+  }
 
   @draft.strokes += 1
   if entry is none or @draft.history is none { @draft.history = History() }

@@ -45,9 +45,7 @@ pub fn History.new() -> History { History { kept: [], standing: 0 } }
 pub fn History.keeps(self, number: Size) -> Bool { @kept.any(entry => entry.number == number) }
 
 pub fn History.add(edit self, entry: Entry) {
-  // The undone strokes are forgotten, and then the oldest if there would be over 100.
-  claim @kept.size == min(old @standing + 1, 100) and @standing == @kept.size
-  claim @kept == (old @kept)[old @standing + 1 - @kept.size..old @standing] + [entry]
+  claim @has_added(old self, entry)
 
   var kept = copy @kept[..@standing].last_items(max_kept - 1)
   kept.push(entry)
@@ -72,6 +70,13 @@ pub fn History.travel(edit self, direction: Direction, count: Int) -> List<Entry
 
   @standing = if direction is :undo { from - count } else { from + count }
   if direction is :undo { @kept[@standing..from].reversed() } else { copy @kept[from..@standing] }
+}
+
+// The undone strokes are forgotten, and then the oldest if there would be over 100.
+pub spec fn History.has_added(self, from: History, entry: Entry) -> Bool {
+  @kept.size == min(from.standing + 1, 100)
+    and @standing == @kept.size
+    and @kept == from.kept[from.standing + 1 - @kept.size..from.standing] + [entry]
 }
 
 // Undo takes the latest strokes that stand, newest first. Redo takes the next ones, oldest first.

@@ -77,6 +77,14 @@ fn restored_patches(region: Region, files: [StrokeFile], side: Side) -> Map<Slot
     Region.patch never failed and StrokeFile.patches never failed
   }
 
+  claim before differing(compared, wanted) {
+    identical(compared, region) and last overlay returned merged and identical(wanted, merged)
+  }
+
+  claim if succeeds {
+    last differing returned changes and identical(result, changes)
+  }
+
   differing(region, overlay(files.map(file => file.patches(region.id, side))))
 }
 
