@@ -55,8 +55,9 @@ None.
   on demand, and takes any waste.
 - Tidying 64 regions or more commits them in batches, and needs free space for a whole batch's
   copies. A batch that's cut short is done again next time. `--regions 63` commits one at a time.
-- Tidying also removes the region files that a kill, a failure, an erased region or a linked
-  region's copy left behind, even with `--regions 0` or a full disk. It leaves other files alone.
+- Tidying also removes the region files that a kill, a failure, an erased or undone region or a
+  linked region's copy left behind, even with `--regions 0` or a full disk. Apart from strokes'
+  files, it leaves others alone.
 - Any region file that the catalog doesn't name is such a leftover. If just an older `catalog` is
   restored, the regions first painted since then show as blank, and tidying deletes them.
 - A failure on a full disk doesn't give its space back, so smaller strokes then fail too.
@@ -71,17 +72,19 @@ None.
   line or fill gives nothing up, and nor does a block that meets another failure, such as a denial.
 - No stroke can build on a file that's cut short, but `show` still prints the patches that it has
   kept.
-- A damaged catalog has no ground to give up. Only a backup mends it.
+- A damaged catalog has no ground to give up. Only a backup mends it, unless just its list of
+  strokes is damaged.
 - While a region's file is missing or cut short, or its directory is damaged, `info` and `tidy` only
   report that. `info` doesn't read the patches, so it misses damage inside one.
 - A command waits while another is changing the map. A session that's idle holds nobody up, and
   nor does a slow reader of any command's output.
 - A stroke that exits with 3 has changed nothing, unless its message says that it may have landed,
-  or is about standard output. `info` has the number of the last stroke that did land.
+  or is about standard output. `info` has the number of the last stroke that did land. The same goes
+  for an undo or redo, where `history` shows what stands.
 - A stroke that's refused, fails or prints `no change` forgets nothing. Undo and redo take no
   number, and `info` still counts undone strokes.
-- A count for `undo` or `redo` may have any number of digits. One that's too large is refused, and
-  isn't mistyped.
+- A count for `undo` or `redo` is any number of digits, with no sign. One that's too large is
+  refused, and isn't mistyped.
 - An undo or redo exits with 3 if any patch that its strokes changed is lost, even if they cancel
   out there. It looks for all damage before it writes anything.
 - A map from an earlier build opens with no history. Once this build has changed it, an earlier one

@@ -2,7 +2,7 @@
 
 Keeps an endless tabletop map in a folder, on Linux. A stroke rewrites only the patches that it
 changes, and lands whole however many regions it crosses. After a kill, the map is as the last
-complete stroke left it.
+complete stroke left it. The latest 100 strokes can be undone, even at next week's game.
 
 Build it with `stet build -o tmp/campaign`, and put that on your PATH.
 
@@ -31,6 +31,9 @@ Build it with `stet build -o tmp/campaign`, and put that on your PATH.
 | `block TILE X,Y X,Y` | Paints a solid rectangle between two corners |
 | `room X,Y X,Y [--wall TILE] [--floor TILE]` | Stamps a floor with a wall around it |
 | `fill TILE X,Y` | Floods the like cells that are joined to one. Open ground is refused |
+| `undo [N]` | Takes back the latest N strokes that still stand, or just one |
+| `redo [N]` | Puts back N undone strokes, oldest first, or just one |
+| `history` | Lists the kept strokes, newest first, with the corners of what each changed |
 | `show X,Y X,Y` | Prints an area |
 | `info` | Counts the strokes, and lists each region's size and waste |
 | `tidy [--regions N]` | Gives wasted space back, the most wasteful region first |
@@ -44,6 +47,26 @@ A stroke may paint in at most 4,096 regions, which are 512 cells on a side. A la
 even if its cells already hold the tile. A line counts just the regions that it passes through, and
 a room with a blank floor just those under its wall. Erasing has no limit.
 
+## Undoing strokes
+
+    $ campaign keep undo 2
+    undid stroke 4: 1 patch in 1 region
+    undid stroke 3: 2 patches in 2 regions
+    $ campaign keep redo
+    redid stroke 3: 2 patches in 2 regions
+    $ campaign keep history
+    stroke 4: paint at -1,0 -1,0 (undone)
+    stroke 3: fill at 4,-2 12,2
+    stroke 2: paint at 3,-3 13,3
+    stroke 1: room at -12,-3 -1,3
+
+The history keeps the latest 100 strokes, undone ones included. It lasts across sessions, kills and
+tidying, and goes with a copy of the folder. A new stroke forgets all the undone ones, and then the
+oldest if there would be 101. Tidying gives back their space.
+
+An undo or redo has no size limit, and lands whole for all N strokes. If there are fewer than N, it
+changes nothing and says how many there are.
+
 ## Getting past damage
 
 A report of a damaged or missing region file gives the corners of the ground that's lost. That's the
@@ -55,19 +78,25 @@ patch. If you have no backup, give that ground up with a `block blank` that cove
     $ campaign keep block blank 0,0 511,511
     stroke 5: 256 patches in 1 region
 
-It can then be shown, painted and tidied again. Any other stroke that meets it exits with 3, and
-changes no cell.
+It can then be shown, painted and tidied again. Giving ground up can't be undone, and empties the
+history. Any other stroke, undo or redo that meets lost ground exits with 3, and changes no cell.
+
+Damage to the history only stops undoing, redoing and perhaps listing it. You can still paint, show
+and tidy.
 
 ## How it's saved
 
 A *patch* is 32 by 32 cells, packed into 9 to 1,024 bytes. A *region* is 16 by 16 patches, in a file
 named `region.X.Y.GENERATION`, along with a directory of where they are. The `catalog` file says
-which directory is live in each region, in about 40 bytes for each.
+which directory is live in each region, in about 40 bytes for each, and lists the kept strokes.
+Each of those has a file named `stroke.NUMBER`, with its patches as they were before and after it.
 
 1. A stroke writes its changed patches and a new directory into each region's vacant space, and
-   syncs them. Nothing points to them yet.
-2. It then replaces the catalog, by a rename. That commits all of the regions at once.
+   syncs them and its own file. Nothing points to them yet.
+2. It then replaces the catalog, by a rename. That commits the regions and the history at once.
 3. Only a later stroke counts the replaced patches as vacant space.
+
+Undo and redo take the same steps, with the patches from the strokes' files.
 
 Tidying copies a region's live patches to the next generation's file, commits that in the same way,
 and then removes the old file. All of this survives a power cut too, provided that the disk keeps
@@ -79,7 +108,8 @@ writes into a copy of it, once. To restore a backup, put its whole folder back, 
 catalog: tidying removes the region files that the catalog doesn't name.
 
 On a map of 6.4 billion painted cells, a small stroke took 10 ms and a screenful took 5 ms. Tidying
-all of it took 16 s. The largest block takes 5 s and 190 MB of memory.
+all of it took 16 s. The largest block takes 6 s and 190 MB of memory, and its file takes 25 MB.
+Undoing it takes 4 s and 3 MB.
 
 ## What's proved
 
@@ -104,6 +134,22 @@ to it and that no other program changes it. What a crash leaves on the disk is o
   that such a block does land, are only tested.
 - No line, block, wall, floor or fill is laid out in more than 4,096 regions, unless it's blank.
 
+**Undo and redo**
+- A stroke that's added to the history forgets the undone ones, and then the oldest if there would
+  be 101. Undo takes the latest that stand and redo the next undone ones. They forget nothing and
+  take no number, and the history refuses them just when it has too few.
+- Each patch that a stroke changes is passed to the stroke's file, as it was read and as it was
+  staged. That file and its name are synced before the commit. A region's patches read back from
+  their bytes as they were. Finding those bytes in the file is only tested.
+- A stroke writes and replaces no stroke file but that of the next number. That the history doesn't
+  have this number yet is checked on every stroke.
+- An undo or redo commits once, after all of its staging, along with the history moved by just the
+  strokes that it reports. It succeeds only if that commit did, and never commits after a read of
+  a region or a stroke's file has failed.
+- Merging the patches of several strokes gives what applying them one at a time would, and just
+  those that differ from the saved ones are staged. That it merges the right strokes' patches, in
+  every region that they changed, is only tested.
+
 **Tidying**
 - A region's copy has the same patch in every slot as the committed file has, so no cell changes.
   It's never written into a file that the catalog names.
@@ -112,6 +158,7 @@ to it and that no other program changes it. What a crash leaves on the disk is o
   from the right file is only tested.
 - Only tidying removes region files, and never one that the committed catalog names. After a failed
   commit, a command writes and removes no more.
+- Tidying never removes the file of a stroke that the history keeps.
 
 **Reading**
 - If an undamaged region is read without an error, each patch is the one that its file stores. That
@@ -126,14 +173,21 @@ to it and that no other program changes it. What a crash leaves on the disk is o
 - That a stroke is all there or not at all after a kill, a power cut or a disk error, that one which
   was reported is never lost, and that tidying which is cut short changes no cell. These are
   simulated at the commands' file operations, and test/kill.sh kills the real program.
+- That undo and redo give back every cell, whatever tidying came between, and the corners and counts
+  in the history. These are compared with a plain history of whole maps, on generated games.
+- That an undo or redo lands whole, and that the history agrees with the cells, after a kill, a
+  power cut or a disk error. These are simulated too, and test/kill.sh kills real undos and redos.
+- That just a stroke which gives ground up empties the history, that a damaged history stops nothing
+  else, and that tidying removes the files of forgotten strokes.
 - That just the strokes that are too large are refused, with a room's wall and floor counted
   together, and that it's quick.
 - That erasing passes over unpainted regions, and that a region's copy keeps its permissions.
 - That hard-linked copies of a map, catalogs included, keep every byte whatever is done to another.
 - That the lock makes commands take turns, that `show` holds it while it reads, and that no command
   holds it while it prints.
-- That a map from an earlier build can be shown, painted and tidied. test/maps/ keeps one.
+- That a map from an earlier build can be shown, painted and tidied. test/maps/ keeps two.
 - The messages and exit codes, the corners in a report of damage, and the waste at which a session's
   end tidies a region.
-- Damage is caught at run time, by a checksum on each patch, directory and catalog that's read.
-  `info`, `tidy` and strokes also check that each region's file that they open is long enough.
+- Damage is caught at run time, by a checksum on each patch, directory, catalog, history and part of
+  a stroke's file that's read. `info`, `tidy`, strokes, undo and redo also check that each region's
+  file that they open is long enough.
