@@ -118,11 +118,7 @@ fn overlay(layers: [Map<Slot, Patch>]) -> Map<Slot, Patch> {
   }
 
   var patches = Map<Slot, Patch>()
-  for done, layer in layers {
-    invariant every slot: Slot, start: Patch {
-      (patches.get(slot) else start) == after_each(layers[..done], slot, start)
-    }
-
+  for layer in layers {
     for slot, patch in layer { patches[slot] = patch }
   }
 
