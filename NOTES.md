@@ -1,7 +1,11 @@
 # Notes
 
 ## Open questions about the spec
-None.
+- **What should `forget N` do if it would drop some of the undone strokes, but not all?** A later
+  one could then be redone without the one before it, which would break rules 11 and 13. So that's
+  refused, with exit code 1. It can forget any of the strokes that stand, or the whole history. The
+  alternative is to forget the later undone strokes too, but that's more than was asked for, and
+  can't be taken back.
 
 ## Rules that must always hold
 1. **A stroke lands whole.** It appears in every region that it crosses, or in none.
@@ -28,6 +32,9 @@ None.
 14. **Whatever the history needs is never written over,** tidied away or counted as waste.
 15. **Damage to what's kept only for the history never stops me** from painting, showing or tidying.
 16. **No stroke number is used twice.**
+17. **Forgetting changes no cell.**
+18. **Forgetting drops all that it was going to or nothing,** even after a kill. A stroke that I was
+    told was forgotten never comes back.
 
 ## Other rules that a user would notice
 - A stroke that changes no cell prints `no change`, writes nothing and gets no number.
@@ -80,11 +87,13 @@ None.
   nor does a slow reader of any command's output.
 - A stroke that exits with 3 has changed nothing, unless its message says that it may have landed,
   or is about standard output. `info` has the number of the last stroke that did land. The same goes
-  for an undo or redo, where `history` shows what stands.
-- A stroke that's refused, fails or prints `no change` forgets nothing. Undo and redo take no
-  number, and `info` still counts undone strokes.
-- A count for `undo` or `redo` is any number of digits, with no sign. One that's too large is
-  refused, and isn't mistyped.
+  for `undo`, `redo` and `forget`, where `history` shows what happened.
+- A stroke that's refused, fails or prints `no change` forgets nothing. `undo`, `redo` and `forget`
+  take no number, and `info` still counts undone and forgotten strokes.
+- A count for `undo`, `redo` or `forget` is any number of digits, with no sign. One that's too large
+  is refused, and isn't mistyped.
+- The line for a forgotten stroke ends with `(undone)` if its line in `history` did.
+- `forget` works while ground is lost, but its space comes back only once tidying can run again.
 - An undo or redo exits with 3 if any patch that its strokes changed is lost, even if they cancel
   out there. It looks for all damage before it writes anything.
 - A map from an earlier build opens with no history. Once this build has changed it, an earlier one
@@ -93,5 +102,6 @@ None.
   doesn't count or mention them.
 - A stroke's file gets the catalog's permissions. Every stroke needs room for one, even an eraser.
 - A stroke whose file is damaged is still listed, and the later ones can still be undone.
-- If the list of strokes at the catalog's end is damaged, `history`, `undo` and `redo` exit with 3
-  until the next stroke starts a new history. Until then, tidying leaves every stroke's file alone.
+- If the list of strokes at the catalog's end is damaged, `history`, `undo`, `redo` and `forget`
+  exit with 3 until the next stroke starts a new history. Until then, tidying leaves every stroke's
+  file alone.
