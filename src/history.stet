@@ -40,6 +40,18 @@ pub TooFew is Shown {
   }
 }
 
+pub type CantForget = too_few(kept: Size) | splits_undone(standing: Size, kept: Size)
+
+pub CantForget is Shown {
+  fn text(self) -> LogLine {
+    match self {
+      :too_few(kept) => "can't forget that many strokes: {kept} can be forgotten"
+      :splits_undone(standing, kept) =>
+        "can't forget just some of the undone strokes: {standing} can be forgotten, or all {kept}"
+    }
+  }
+}
+
 pub fn History.new() -> History { History { kept: [], standing: 0 } }
 
 pub fn History.keeps(self, number: Size) -> Bool { @kept.any(entry => entry.number == number) }
@@ -72,6 +84,29 @@ pub fn History.travel(edit self, direction: Direction, count: Int) -> List<Entry
   if direction is :undo { @kept[@standing..from].reversed() } else { copy @kept[from..@standing] }
 }
 
+// Drops the oldest strokes, and returns them as a history of their own.
+pub fn History.forget(edit self, count: Int) -> History {
+  require count > 0
+
+  // It's refused just when there are too few, or it would drop only some of the undone ones.
+  claim succeeds == (count <= old @standing or count == old @kept.size)
+  claim if fails { self == old self }
+
+  claim if succeeds { @has_forgotten(old self, count, result) }
+
+  // Redo never skips a stroke: if there's any left to redo, they all are.
+  claim @standing == @kept.size or @kept[@standing..] == (old @kept)[old @standing..]
+
+  if count > @kept.size { fail CantForget.too_few(@kept.size) }
+
+  // A stroke's patches also hold what the strokes before it painted, so it can't be redone alone.
+  if @standing < count < @kept.size { fail CantForget.splits_undone(@standing, @kept.size) }
+
+  forgotten = History { kept: copy @kept[..count], standing: min(@standing, count) }
+  self = History { kept: copy @kept[count..], standing: @standing - forgotten.standing }
+  forgotten
+}
+
 // The undone strokes are forgotten, and then the oldest if there would be over 100.
 pub spec fn History.has_added(self, from: History, entry: Entry) -> Bool {
   @kept.size == min(from.standing + 1, 100)
@@ -94,4 +129,12 @@ pub spec fn History.has_traveled(
       @kept.get(if direction is :undo { from.standing - 1 - i } else { from.standing + i })
         == stroke
     }
+}
+
+// The history is cut in two after its oldest strokes. Each stroke stands just if it did before.
+pub spec fn History.has_forgotten(self, from: History, count: Int, forgotten: History) -> Bool {
+  forgotten.kept.size == count
+    and forgotten.kept + @kept == from.kept
+    and forgotten.standing + @standing == from.standing
+    and (forgotten.standing == count or @kept.is_empty())
 }

@@ -39,3 +39,20 @@ test "a refusal says how many strokes there are" {
   expect "{TooFew { direction: :redo, available: 2 }}"
     == "can't redo that many strokes: 2 can be redone"
 }
+
+test "forgetting takes the oldest strokes, and leaves the undone ones to be redone" {
+  var history = history_of(4)
+  _ = history.travel(:undo, 2)
+  expect history.forget(2) == history_of(2)
+  expect history.travel(:undo, 1) fails TooFew { direction: :undo, available: 0 }
+  expect numbers(history.travel(:redo, 2)) == [3, 4]
+  expect history.forget(3) fails CantForget.too_few(2)
+}
+
+test "undone strokes are forgotten all together, or not at all" {
+  var history = history_of(4)
+  _ = history.travel(:undo, 3)
+  before = copy history
+  expect history.forget(each(2, 3)) fails CantForget.splits_undone(1, 4)
+  expect history.forget(4) == before and history == History()
+}
