@@ -233,6 +233,25 @@ pub fn WritingTurn.travel(edit self, direction: Direction, count: Int) -> List<E
   strokes
 }
 
+// Drops the oldest strokes from the draft's history, and returns them.
+pub fn WritingTurn.forget(edit self, count: Int) -> History {
+  require count > 0
+
+  // It changes nothing but the history.
+  claim @folder == old @folder and identical(@catalog, old @catalog)
+  claim identical(@draft, Catalog { ..old @draft, history: @draft.history })
+  claim if succeeds {
+    (old @draft).history is some(before)
+      and @draft.history is some(after)
+      and after.has_forgotten(before, count, result)
+  }
+
+  var history = @draft.intact_history(@folder)
+  forgotten = history.forget(count)
+  @draft.history = history
+  forgotten
+}
+
 // Makes all that has been staged live, at once.
 pub fn WritingTurn.commit(edit self) {
   claim commit.calls.size <= 1

@@ -12,6 +12,7 @@ pub type Command =
   | undo(n: Count?)  // take back the latest stroke that stands, or the latest N
   | redo(n: Count?)  // put back the oldest undone stroke, or the oldest N
   | history  // list the strokes that are kept, newest first
+  | forget(n: Count)  // drop the oldest N strokes from the history, for good
   | show(corner: Point, opposite: Point)  // print an area
   | info  // count the strokes, and list each region's size and waste
   | tidy(TidyOptions)  // give wasted space back, the most wasteful region first

@@ -5,8 +5,9 @@ import ./catalog { FolderError }
 import ./command { Command, Count }
 import ./flood { NotEnclosed }
 import ./footprint { TooLarge }
+import ./forget
 import ./grid { Area }
-import ./history { Direction, TooFew }
+import ./history { CantForget, Direction, History, TooFew }
 import ./region
 import ./store
 import ./stroke { Stroke }
@@ -115,7 +116,8 @@ fn play_line(folder: Path, line: Str, prefix: LogLine) -> u8 {
 // Runs a command, reports any failure after `prefix`, and returns the exit code.
 fn attempt(folder: Path, command: Command, prefix: LogLine) -> u8 {
   run(folder, command) catch e {
-    is_refusal = e is NotEnclosed(_) | TooLarge(_) | TooFew(_) | FolderError(_) | AlreadyPlaying(_)
+    is_refusal = e is NotEnclosed(_) | TooLarge(_) | TooFew(_) | CantForget(_)
+      or e is FolderError(_) | AlreadyPlaying(_)
     return io.report(if is_refusal { refused } else { file_failed }, "{prefix}: {e}")
   }
 
@@ -132,6 +134,7 @@ fn run(folder: Path, command: Command) {
     :undo(count) => travel(folder, :undo, count)
     :redo(count) => travel(folder, :redo, count)
     :history => show_history(folder)
+    :forget(count) => show_forgotten(forget.oldest(folder, count.strokes))
     :show(a, b) => show(folder, Area.between(a, b))
     :info => show_usage(folder)
     :tidy(options) => show_tidying(tidy.tidy(folder, min_waste: 1, limit: options.regions))
@@ -168,10 +171,20 @@ fn show_history(folder: Path) {
   _ = take turn  // A slow printer mustn't hold up the game.
 
   if history.kept.is_empty() { say("no history") }
-  for at, entry in reverse history.kept {
+  for line in reverse listing(history) { say(line) }
+}
+
+fn show_forgotten(forgotten: History) {
+  for line in listing(forgotten) { say("forgot {line}") }
+}
+
+// A line for each stroke, oldest first.
+fn listing(history: History) -> List<Text> {
+  List.filled_by(history.kept.size, at => {
+    entry = history.kept[at]
     mark = if at < history.standing { "" } else { " (undone)" }
-    say("stroke {entry.number}: {entry.word} at {entry.top_left} {entry.bottom_right}{mark}")
-  }
+    "stroke {entry.number}: {entry.word} at {entry.top_left} {entry.bottom_right}{mark}"
+  })
 }
 
 fn show_usage(folder: Path) {

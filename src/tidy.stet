@@ -68,6 +68,7 @@ pub fn tidy(folder: Path, min_waste: Size, limit: Size? = none) -> Report {
   // It leaves the history as it is.
   claim never uses WritingTurn.count_stroke
   claim never uses WritingTurn.travel
+  claim never uses WritingTurn.forget
 
   // It changes a region only by copying it, and copies just those that were chosen, in their order.
   claim never uses WritingTurn.stage except [copy_region]
