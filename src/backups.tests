@@ -3,8 +3,9 @@ import file_details
 import io
 import system { FakeDisk }
 import ./catalog
+import ./forget
 import ./grid { Area, Point }
-import ./history { Direction, TooFew }
+import ./history { CantForget, Direction, TooFew }
 import ./model { Game, Ink }
 import ./region
 import ./store
@@ -47,14 +48,21 @@ type Column = Int where -4 <= it < 4
 const row = Area.between(Point { x: -4, y: 0 }, Point { x: 3, y: 0 })
 
 // Erasing a half of the row leaves its region's file behind, and a copy may still be using that.
-type Step = paint(Ink, Column, Column) | erase_half(Column) | travel(Direction) | tidy | back_up
+type Step =
+  | paint(Ink, Column, Column)
+  | erase_half(Column)
+  | travel(Direction)
+  | forget
+  | tidy
+  | back_up
+
 type Steps = List<(u8, Step)> where it.size <= 12
 
 fn Step.stroke(self) -> Stroke? {
   match self {
     :paint(ink, from, to) => :line(ink.tile, [at(from, 0), at(to, 0)])
     :erase_half(x) => :line(' ', if x < 0 { [at(-4, 0), at(-1, 0)] } else { [at(0, 0), at(3, 0)] })
-    :travel(_) | :tidy | :back_up => none
+    :travel(_) | :forget | :tidy | :back_up => none
   }
 }
 
@@ -81,6 +89,9 @@ test "whatever is done to one map, its linked copies keep every byte" (steps: St
       past = if direction is :undo { maps[chosen].undo() } else { maps[chosen].redo() }
       strokes = undo.travel(map_folder(chosen), direction, 1) catch TooFew(_) { [] }
       expect strokes.first()?.number == past?.number
+    } else if step is :forget {
+      strokes = (forget.oldest(map_folder(chosen), 1).kept) catch CantForget(_) { [] }
+      expect strokes.first()?.number == maps[chosen].forget(1)?.first()?.number
     } else if step is :tidy {
       _ = tidy.tidy(map_folder(chosen), min_waste: 1)
     } else {

@@ -1,10 +1,11 @@
-// Generated games of strokes, undos, redos and tidying, which are compared with a plain history.
+// Generated games of strokes, undos, redos, forgetting and tidying, compared with a plain history.
 import io
 import system { FakeDisk }
 import ./catalog
 import ./flood { NotEnclosed }
+import ./forget
 import ./grid { Point }
-import ./history { Direction, Entry, TooFew }
+import ./history { CantForget, Direction, Entry, TooFew }
 import ./model { Game, Sketch, Sketches, sketched_area }
 import ./store
 import ./stroke { Stroke }
@@ -14,7 +15,7 @@ import ./undo
 with Fs, Disk, FileInfo, FileControl = FakeDisk.new()
 
 type Few = Int where 1 <= it <= 4
-type Move = draw(Sketch) | undo(Few) | redo(Few) | tidy
+type Move = draw(Sketch) | undo(Few) | redo(Few) | forget(Few) | tidy
 type Moves = List<Move> where it.size <= 12
 
 fn describe(entry: Entry) -> Text {
@@ -45,6 +46,19 @@ fn travel(edit game: Game, direction: Direction, count: Few) {
   }
 }
 
+fn forget_oldest(edit game: Game, count: Few) {
+  before = copy Fs.files
+  if game.forget(count) is some(expected) {
+    expect forget.oldest("map", count).kept.map(entry => describe(entry))
+      == expected.map(past => past.describe())
+  } else {
+    expect forget.oldest("map", count) fails CantForget(_)
+    expect Fs.files == before
+  }
+
+  expect_history(game)
+}
+
 fn expect_cells(game: Game) {
   var output = List<u8>()
   store.picture_of("map", sketched_area).print(piece => output.extend(piece))
@@ -69,6 +83,7 @@ test "any game has a plain history's cells after every move" (opening: Sketches,
       :draw(sketch) => draw(edit game, sketch.stroke())
       :undo(count) => travel(edit game, :undo, count)
       :redo(count) => travel(edit game, :redo, count)
+      :forget(count) => forget_oldest(edit game, count)
       :tidy => _ = tidy.tidy("map", min_waste: 1)
     }
 
@@ -76,6 +91,26 @@ test "any game has a plain history's cells after every move" (opening: Sketches,
   }
 
   expect_history(game)
+}
+
+test "whatever is undone and then forgotten, the strokes that are left give the right cells" {
+  (undone, count) = (each(0..=4), each(1..=4))
+  catalog.create("map")
+  var game = Game {}
+
+  // Each stroke has a cell of its own in the same patch, so one that's skipped or comes back shows.
+  for x in 0..4 { draw(edit game, :line('#', [Point { x, y: 0 }])) }
+  if undone > 0 { travel(edit game, :undo, undone) }
+  forget_oldest(edit game, count)
+  _ = tidy.tidy("map", min_waste: 1)
+  expect_cells(game)
+
+  for direction in [Direction.redo, Direction.undo] {
+    for _ in 0..4 {
+      travel(edit game, direction, 1)
+      expect_cells(game)
+    }
+  }
 }
 
 test "a map that's repainted for years stops growing, and keeps its latest 100 strokes" {

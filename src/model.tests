@@ -120,6 +120,19 @@ pub fn Game.redo(edit self) -> Past? {
   past
 }
 
+// Drops the oldest strokes. It refuses if that would leave a gap before one that can be redone.
+pub fn Game.forget(edit self, count: Int) -> List<Past>? {
+  var game = copy self, forgotten = List<Past>(), has_gap = false
+  for _ in 0..count {
+    has_gap = game.standing.is_empty()
+    forgotten.push(if has_gap { try game.undone.pop() } else { game.standing.remove(0) })
+  }
+
+  if has_gap and not game.undone.is_empty() { return none }
+  self = game
+  forgotten
+}
+
 // Its number and word, the corners around what it changed, and how many patches and regions.
 pub fn Past.describe(self) -> Text {
   painted = @before.cells.keys() + @after.cells.keys()
