@@ -80,6 +80,36 @@ test "a damaged stroke can't be undone or redone, and stops nothing else" with s
   })
 }
 
+test "a damaged stroke can be forgotten" with scenarios {
+  harm = each(Harm.all)
+  with_strokes(() => {
+    damage_stroke("stroke.2", harm)
+    expect output("forget 2").lines()
+      == ["forgot stroke 1: paint at -1,0 0,0", "forgot stroke 2: paint at -1,0 0,0"]
+    _ = output("tidy")
+    expect read_file_bytes("map/stroke.2") is none
+    _ = output("undo 2")
+    expect output("show -1,0 0,0") == "bb\n"
+  })
+}
+
+test "strokes can be forgotten while ground is lost, which stays lost" with scenarios {
+  with_strokes(() => {
+    if each(true, false) {
+      remove_file("map/region.0.0.0")
+    } else {
+      write_file("map/region.0.0.0", "junk")
+    }
+
+    expect output("forget 1") == "forgot stroke 1: paint at -1,0 0,0\n"
+    expect_report("show 0,0 0,0", "the lost ground is 0,0 511,511")
+    expect output("show -1,0 -1,0") == "c\n"
+
+    write_file("map/catalog", "junk")
+    expect_report("forget 1", `"map/catalog" is damaged`)
+  })
+}
+
 test "another stroke's file isn't taken for the right one" with scenarios {
   with_strokes(() => {
     write_file("map/stroke.3", saved("stroke.2"))
@@ -125,7 +155,7 @@ test "a damaged list of strokes is reported, until a stroke starts a new one" wi
     expect output("tidy").starts_with("tidied region ")
     expect output("show -1,0 0,0") == "cc\n" and output("info").starts_with("4 strokes")
     expect read_file_bytes("map/stroke.1") is not none
-    for command in ["history", "undo", "redo"] {
+    for command in ["history", "undo", "redo", "forget 1"] {
       expect_report(command, `"map/catalog" has a damaged history`)
     }
 

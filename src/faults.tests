@@ -198,3 +198,34 @@ test "whatever fails, a session keeps what it reported, and its history agrees w
     expect after_wavering[reported..].first_items(2).has((tiles, standing))
   })
 }
+
+test "whatever fails, all of the strokes are forgotten or none, and not in the backup"
+    with scenarios {
+  with_used_map(() => {
+    _ = succeed("paint x -1,0 0,0")
+    link_backup()
+    check_all_or_nothing("map forget 2", reads: [show, history, show_backup, "backup history"])
+  })
+}
+
+test "forgetting and another command at once act as if one ran after the other" with scenarios {
+  set_time_limit(120s)
+  other = each("map forget 1", "map undo 2", "map paint x -1,0 1,0", "map tidy", history)
+  with_used_map(() => check_concurrent("map forget 1", other, reads: [show, history]))
+}
+
+test "whatever fails, a stroke that was reported as forgotten stays so, and the rest can be undone"
+    with scenarios {
+  script = "forget 1\ntidy\nforget 1\n"
+  with_used_map(() => {
+    cells = succeed("show -6,-4 6,4")
+    reported = simulate(() => run_command("map play", input: script)).stdout.count("forgot ")
+    power_loss()
+    kept = succeed("history").count("stroke ")
+    expect reported <= 2 - kept <= reported + 1
+    expect succeed("show -6,-4 6,4") == cells
+
+    if kept > 0 { _ = succeed("undo {kept}") }
+    expect succeed("show -1,0 0,0") == [",,\n", "..\n", "  \n"][kept]
+  })
+}

@@ -24,7 +24,8 @@ test "no command holds up a stroke while it prints"
       Env = FakeEnv { trusts_arguments: true },
       Stdin = FakeStdin.new("info\n"),
       Terminal = FakeTerminal.new() {
-  last = each("info", "show 0,0 9,9", "tidy", "play", "paint b 0,0", "history", "undo 2")
+  last =
+    each("info", "show 0,0 9,9", "tidy", "play", "paint b 0,0", "history", "undo 2", "forget 2")
   for command in ["new", "block a 0,0 511,511", "fill b 0,0", "undo", "redo", last] {
     Env.arguments = "map {command}".words().map(word => Text(word))
     expect main.main() == 0
