@@ -35,3 +35,11 @@ expect_equal "$("$PROGRAM" map block blank $low,$low $high,$high)" \
 expect_equal "$("$PROGRAM" map undo)" 'undid stroke 3: 1,113,088 patches in 8,128 regions'
 expect_equal "$("$PROGRAM" map show 32767,32767 32768,32767)" 'x '
 expect_equal "$("$PROGRAM" map show 2097151,3 2097152,3)" 'x '
+
+# Forgetting those strokes takes under a second of processor time, and tidying frees their files.
+"$PROGRAM" map redo > redone
+(ulimit -t 1; exec "$PROGRAM" map forget 3) > forgotten
+expect_equal "$(tail -n 1 forgotten)" 'forgot stroke 3: block at 0,0 2097151,32767'
+"$PROGRAM" map tidy > tidied
+expect_equal "$(ls -A map)" catalog
+expect_equal "$("$PROGRAM" map info)" '3 strokes, 0 regions'
