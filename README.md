@@ -34,6 +34,7 @@ Build it with `stet build -o tmp/campaign`, and put that on your PATH.
 | `undo [N]` | Takes back the latest N strokes that still stand, or just one |
 | `redo [N]` | Puts back N undone strokes, oldest first, or just one |
 | `history` | Lists the kept strokes, newest first, with the corners of what each changed |
+| `forget N` | Drops the oldest N strokes from the history, for good |
 | `show X,Y X,Y` | Prints an area |
 | `info` | Counts the strokes, and lists each region's size and waste |
 | `tidy [--regions N]` | Gives wasted space back, the most wasteful region first |
@@ -67,6 +68,19 @@ oldest if there would be 101. Tidying gives back their space.
 An undo or redo has no size limit, and lands whole for all N strokes. If there are fewer than N, it
 changes nothing and says how many there are.
 
+## Forgetting strokes
+
+    $ campaign keep forget 2
+    forgot stroke 1: room at -12,-3 -1,3
+    forgot stroke 2: paint at 3,-3 13,3
+
+No undo or redo can reach a forgotten stroke, and the next tidying gives back its file's space.
+Forgetting changes no cell, and is as quick as a small stroke.
+
+It drops all N or none. If there are fewer, it says how many there are. Undone strokes can be
+forgotten only all together, by forgetting the whole history, since redoing a stroke needs the ones
+before it.
+
 ## Getting past damage
 
 A report of a damaged or missing region file gives the corners of the ground that's lost. That's the
@@ -81,8 +95,8 @@ patch. If you have no backup, give that ground up with a `block blank` that cove
 It can then be shown, painted and tidied again. Giving ground up can't be undone, and empties the
 history. Any other stroke, undo or redo that meets lost ground exits with 3, and changes no cell.
 
-Damage to the history only stops undoing, redoing and perhaps listing it. You can still paint, show
-and tidy.
+Damage to the history only stops undoing and redoing, and listing and forgetting if it's in the list
+itself. You can still paint, show and tidy. Strokes can be forgotten even if ground is lost.
 
 ## How it's saved
 
@@ -150,6 +164,14 @@ to it and that no other program changes it. What a crash leaves on the disk is o
   those that differ from the saved ones are staged. That it merges the right strokes' patches, in
   every region that they changed, is only tested.
 
+**Forgetting**
+- The history drops just its oldest N strokes, and each of the rest stands or is undone as before.
+  It refuses just when it has too few, or would drop only some of the undone ones. If any stroke is
+  left to redo, they all are.
+- A `forget` commits once, with that history and the same regions and count of strokes. It succeeds
+  only if that commit did. Apart from taking its turn and committing, it uses no file, so no cell
+  changes.
+
 **Tidying**
 - A region's copy has the same patch in every slot as the committed file has, so no cell changes.
   It's never written into a file that the catalog names.
@@ -177,6 +199,9 @@ to it and that no other program changes it. What a crash leaves on the disk is o
   in the history. These are compared with a plain history of whole maps, on generated games.
 - That an undo or redo lands whole, and that the history agrees with the cells, after a kill, a
   power cut or a disk error. These are simulated too, and test/kill.sh kills real undos and redos.
+- That forgetting drops all of its strokes or none after a kill, a power cut or a disk error, and
+  that one which was reported never comes back. These are simulated. The generated games check undo
+  and redo after it.
 - That just a stroke which gives ground up empties the history, that a damaged history stops nothing
   else, and that tidying removes the files of forgotten strokes.
 - That just the strokes that are too large are refused, with a room's wall and floor counted
