@@ -127,8 +127,10 @@ Undoing it takes 4 s and 3 MB.
 
 ## What's proved
 
-The proofs are about the calls that the program makes, and assume that a file keeps what's written
-to it and that no other program changes it. What a crash leaves on the disk is only tested.
+The proofs are about the calls that the program makes. They assume that a file keeps what's written
+to it, and that nothing else changes the map's files or replaces its folder during a command. Three
+things are only tested for all of the rules below: that what you type is passed on as you typed it,
+that damage is noticed, and what a crash leaves on the disk.
 
 **Saving**
 - Regions and the catalog are written only while the folder's lock is held. A stroke takes that lock
@@ -136,9 +138,9 @@ to it and that no other program changes it. What a crash leaves on the disk is o
 - No write touches a byte of the committed directory or its patches. No two regions share a file.
 - A region file is changed only if it was found to have no second name, or was just created. The
   copy of a linked file starts with all of its live bytes.
-- After a stroke's writes to a region, its new head leads to each changed patch, and to the same
-  patches as before in every other slot. The catalog that's saved has those heads, none for a
-  region that was given up, and the old ones for the rest.
+- After a stroke's writes to a region, its new directory leads to each changed patch, and to the
+  same patches as before everywhere else. The catalog that's saved has those directories, none for
+  a region that was given up, and the old ones for the rest.
 - A stroke commits at most once, and only after its changes to every region that it doesn't give up
   have been written and synced. It counts as landed only if that commit succeeded. Working out the
   changes is only tested.
@@ -152,29 +154,29 @@ to it and that no other program changes it. What a crash leaves on the disk is o
 - A stroke that's added to the history forgets the undone ones, and then the oldest if there would
   be 101. Undo takes the latest that stand and redo the next undone ones. They forget nothing and
   take no number, and the history refuses them just when it has too few.
-- Each patch that a stroke changes is passed to the stroke's file, as it was read and as it was
-  staged. That file and its name are synced before the commit. A region's patches read back from
-  their bytes as they were. Finding those bytes in the file is only tested.
+- A stroke hands over each patch that it changes, as it was before and after, to be kept in the
+  stroke's file. That file and its name are synced before the commit, and packing the patches loses
+  nothing. That they're written into the file, and found there again, is only tested.
 - A stroke writes and replaces no stroke file but that of the next number. That the history doesn't
   have this number yet is checked on every stroke.
-- An undo or redo commits once, after all of its staging, along with the history moved by just the
-  strokes that it reports. It succeeds only if that commit did, and never commits after a read of
-  a region or a stroke's file has failed.
-- Merging the patches of several strokes gives what applying them one at a time would, and just
-  those that differ from the saved ones are staged. That it merges the right strokes' patches, in
-  every region that they changed, is only tested.
+- An undo or redo commits once, after all of its writes to regions. That commit marks just the
+  strokes that it reports as undone or redone. It succeeds only if the commit did, and never commits
+  after a read of a region or a stroke's file has failed.
+- Merging the patches of several strokes gives what applying them one at a time would. An undo or
+  redo rewrites only those that differ from the saved ones. That it merges the right strokes'
+  patches, and does write them in every region, is only tested.
 
 **Forgetting**
 - The history drops just its oldest N strokes, and each of the rest stands or is undone as before.
-  It refuses just when it has too few, or would drop only some of the undone ones. If any stroke is
-  left to redo, they all are.
+  It refuses just when it has too few, or would drop only some of the undone ones. So forgetting
+  never makes a redo skip a stroke.
 - A `forget` commits once, with that history and the same regions and count of strokes. It succeeds
   only if that commit did. Apart from taking its turn and committing, it uses no file, so no cell
   changes.
 
 **Tidying**
-- A region's copy has the same patch in every slot as the committed file has, so no cell changes.
-  It's never written into a file that the catalog names.
+- The copy of an undamaged region has every cell as it was, and is never written into a file that
+  the catalog names. That tidying drops no region from the catalog is only tested.
 - Regions are copied and committed from the most wasteful down, and none is passed over for a less
   wasteful one. Waste is a file's size less its live patches and directory. That the size is taken
   from the right file is only tested.
