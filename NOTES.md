@@ -20,7 +20,8 @@
 7. **A damaged file is reported,** and never shown to me as if it were my map.
 8. **A map that an earlier build wrote still opens,** with every cell as it was.
 9. **Nothing that I do to one map changes a cell of a copy of it,** even a hard-linked one. No
-   command changes the bytes of a file that has a second name.
+   command changes the bytes of a file that has a second name, or any byte of any map but the one
+   that it began on.
 10. **A stroke that's refused or meets damage changes no cell,** and damaged ground is given up only
     when I erase all of it.
 11. **Undo gives me every cell exactly as it was before those strokes,** and redo exactly as it was
@@ -56,6 +57,8 @@
   none.
 - A script's last line counts even if it has no newline. So if a pipe's writer dies within
   `block . 0,0 10,15`, a smaller block may be painted.
+- A command that starts while there's no map, as between the two renames of a restore, exits with 1.
+  Within a session that exits with 3, since the session did begin on a map.
 - A session at a terminal goes on after a failed command. Any other stops there, without tidying.
 - The most wasteful region is the one with the most wasted bytes, and not the largest share.
 - A session tidies as it ends, and takes the regions that waste 4,096 bytes or more. `tidy` does it

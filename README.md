@@ -119,7 +119,9 @@ what was synced, and that a torn write spoils only the bytes that were being wri
 To back a map up, copy its whole folder between commands, as `flock -s keep cp -a keep backup` does.
 Hard links (`cp -al`) are safe too. A stroke leaves a region file alone if it has a second name, and
 writes into a copy of it, once. To restore a backup, put its whole folder back, never just its
-catalog: tidying removes the region files that the catalog doesn't name.
+catalog: tidying removes the region files that the catalog doesn't name. Renaming it into place
+(`mv keep old; mv backup keep`) is safe at any moment. A command that's under way finishes in the
+map that it began on, and a session's next command uses the restored one.
 
 On a map of 6.4 billion painted cells, a small stroke took 10 ms and a screenful took 5 ms. Tidying
 all of it took 16 s. The largest block takes 6 s and 190 MB of memory, and its file takes 25 MB.
@@ -128,11 +130,13 @@ Undoing it takes 4 s and 3 MB.
 ## What's proved
 
 The proofs are about the calls that the program makes. They assume that a file keeps what's written
-to it, and that nothing else changes the map's files or replaces its folder during a command. Three
-things are only tested for all of the rules below: that what you type is passed on as you typed it,
-that damage is noticed, and what a crash leaves on the disk.
+to it, and that nothing else changes the map's files during a command. Three things are only tested
+for all of the rules below: that what you type is passed on as you typed it, that damage is noticed,
+and what a crash leaves on the disk.
 
 **Saving**
+- A command opens one folder, once, and makes, changes and removes files only through that handle.
+  That the handle stays with its map when a backup takes the name is only tested.
 - Regions and the catalog are written only while the folder's lock is held. A stroke takes that lock
   once, reads the catalog under it, and still has it at its commit.
 - No write touches a byte of the committed directory or its patches. No two regions share a file.

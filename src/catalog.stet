@@ -9,10 +9,12 @@ import file_trees
 import io
 import ./grid { RegionId, Slot }
 import ./history { Direction, Entry, History }
+import ./map_folder { FolderError }
 import ./patch { Patch }
 import ./region { Head, Region }
 import ./stroke_file { Writer }
 
+const file_name = "catalog"
 const signature = "campaign map 2\n"
 
 // Earlier builds wrote this, and then just the Ground.
@@ -33,17 +35,6 @@ fn Catalog.set_head(edit self, id: RegionId, staged: Head?) {
   if staged is some(head) { @regions[id] = head } else { _ = @regions.swap_remove(id) }
 }
 
-pub type FolderError = no_map | not_empty
-
-pub FolderError is Shown {
-  fn text(self) -> LogLine {
-    match self {
-      :no_map => "there's no map in that folder (`new` starts one)"
-      :not_empty => "a new map needs an empty folder"
-    }
-  }
-}
-
 pub data DamagedCatalog { file: Text }
 
 pub DamagedCatalog is Shown {
@@ -58,8 +49,8 @@ pub DamagedHistory is Shown {
   }
 }
 
-pub fn Catalog.intact_history(self, folder: Path) -> History {
-  @history else fail DamagedHistory { file: path(folder).display() }
+pub fn Catalog.intact_history(self, folder: io.Folder) -> History {
+  @history else fail DamagedHistory { file: folder.name_of(file_name) }
 }
 
 // The history needs this stroke's file.
@@ -76,15 +67,18 @@ pub Unconfirmed is Shown {
 
 // It refuses a folder with files in it, since they may be the regions of a map that has lost its
 // catalog, and tidying would then take them for leftovers.
-pub fn create(folder: Path) {
+pub fn create(path: Path) {
   // The folder is looked at under the lock, so another run can't start a map there meanwhile.
-  claim before io.list_names(_) {
-    any io.lock(locked, _, is_shared) returned _ { locked == lock_path(folder) and not is_shared }
+  claim before io.Folder.list_names(listed, _) {
+    any io.Folder.lock(locked, _, is_shared) returned _ {
+      identical(locked, listed) and not is_shared
+    }
   }
 
-  io.make_folders(folder)
-  lock = io.lock(lock_path(folder))
-  if not io.list_names(folder).all(name => file_trees.is_unfinished(name)) {
+  io.make_folders(path)
+  folder = map_folder.open(path)
+  lock = folder.lock()
+  if not folder.list_names().all(name => file_trees.is_unfinished(name)) {
     fail FolderError.not_empty
   }
 
@@ -96,12 +90,12 @@ pub fn create(folder: Path) {
 pub type Turn { pub readonly catalog: Catalog, lock: io.Lock }
 
 // A reader keeps writers out, since two strokes could otherwise reuse the space that it's reading.
-pub fn begin_reading(folder: Path) -> Turn { take_turn(folder, is_shared: true) }
+pub fn begin_reading(folder: io.Folder) -> Turn { take_turn(folder, is_shared: true) }
 
 // The sole right to change a map. Staging and committing are its methods, and it owns the lock, so
 // code that lets the lock go before its commit doesn't compile.
 pub type WritingTurn {
-  pub readonly folder: Path,
+  pub readonly folder: read io.Folder,
   pub readonly catalog: Catalog,  // As it was last committed.
   pub readonly draft: Catalog,    // What the next commit will save.
   lock: io.Lock,
@@ -109,14 +103,16 @@ pub type WritingTurn {
 
 // The last run may have been killed between its rename and its sync. A power cut could then bring
 // the older catalog back, so the space that it points to isn't vacant until the folder is synced.
-pub fn begin_writing(folder: Path) -> WritingTurn {
-  claim if succeeds { io.sync returned _ }
-  claim before io.sync(synced) { synced == folder and take_turn returned _ }
+pub fn begin_writing(folder: io.Folder) -> WritingTurn {
+  claim if succeeds { io.Folder.sync returned _ }
+  claim before io.Folder.sync(synced, name) {
+    identical(synced, folder) and name == "" and take_turn returned _
+  }
 
   // It has the map to itself, and starts from the catalog that it read under that lock.
   claim if succeeds {
     any take_turn(locked, is_shared) returned turn {
-      locked == folder
+      identical(locked, folder)
         and not is_shared
         and identical(result.lock, turn.lock)
         and identical(result.catalog, turn.catalog)
@@ -124,17 +120,17 @@ pub fn begin_writing(folder: Path) -> WritingTurn {
   }
 
   claim if succeeds {
-    result.folder == folder and identical(result.draft, result.catalog)
+    identical(result.folder, folder) and identical(result.draft, result.catalog)
   }
 
   Turn { catalog, lock } = take_turn(folder, is_shared: false)
-  io.sync(folder)
+  folder.sync()
   WritingTurn { folder, draft: copy catalog, catalog, lock }
 }
 
 // The region was opened with the head that the catalog has for it, or is empty if there's none.
 pub spec fn WritingTurn.has_committed(self, region: Region) -> Bool {
-  region.folder == @folder and region.head == @catalog.regions.get(region.id)
+  identical(region.folder, @folder) and region.head == @catalog.regions.get(region.id)
 }
 
 // The catalog names this generation of the region's file.
@@ -146,10 +142,10 @@ pub spec fn Catalog.names(self, id: RegionId, generation: Size) -> Bool {
 pub fn WritingTurn.stage(edit self, take region: Region, changes: Map<Slot, Patch>) {
   // A region only protects what its own head leads to. So a file that the catalog names may only be
   // written through the head that the catalog has for it.
-  proved require region.folder == @folder
+  proved require identical(region.folder, @folder)
   proved require @has_committed(region) or not @catalog.names(region.id, region.generation)
 
-  claim @folder == old @folder and identical(@catalog, old @catalog)
+  claim identical(@folder, old @folder) and identical(@catalog, old @catalog)
   claim @draft.strokes == old @draft.strokes and identical(@draft.history, old @draft.history)
   claim Region.stage.calls.size <= 1
   claim before Region.stage(staged, patches) {
@@ -172,7 +168,7 @@ pub fn WritingTurn.stage(edit self, take region: Region, changes: Map<Slot, Patc
 
 // Makes a region blank in the draft, without reading it. Its file becomes a leftover.
 pub fn WritingTurn.give_up(edit self, id: RegionId) {
-  claim @folder == old @folder and identical(@catalog, old @catalog)
+  claim identical(@folder, old @folder) and identical(@catalog, old @catalog)
   claim not @draft.regions.has(id)
   claim every other: RegionId {
     other == id or @draft.regions.get(other) == (old @draft).regions.get(other)
@@ -181,9 +177,10 @@ pub fn WritingTurn.give_up(edit self, id: RegionId) {
   @draft.set_head(id, none)
 }
 
-// A writer for the next stroke's file.
-pub fn WritingTurn.next_stroke_file(self) -> Writer {
-  claim result.folder == @folder and result.number == @catalog.strokes + 1
+// A writer for the next stroke's file. It takes `edit` only so that the writer borrows the folder,
+// and not the whole turn.
+pub fn WritingTurn.next_stroke_file(edit self) -> Writer {
+  claim identical(result.folder, @folder) and result.number == @catalog.strokes + 1
   claim not @catalog.keeps(result.number)
 
   number = @catalog.strokes + 1
@@ -191,7 +188,7 @@ pub fn WritingTurn.next_stroke_file(self) -> Writer {
     panic("no stroke number is used twice")
   }
 
-  Writer(@folder, number, permissions_of: path(@folder))
+  Writer(@folder, number, permissions_of: file_name)
 }
 
 // Counts a stroke in the draft. One with no entry can't be undone, so it empties the history.
@@ -219,7 +216,7 @@ pub fn WritingTurn.travel(edit self, direction: Direction, count: Int) -> List<E
   require count > 0
 
   // It changes nothing but how many strokes stand, so it takes no number and forgets nothing.
-  claim @folder == old @folder and identical(@catalog, old @catalog)
+  claim identical(@folder, old @folder) and identical(@catalog, old @catalog)
   claim identical(@draft, Catalog { ..old @draft, history: @draft.history })
   claim if succeeds {
     (old @draft).history is some(before)
@@ -238,7 +235,7 @@ pub fn WritingTurn.forget(edit self, count: Int) -> History {
   require count > 0
 
   // It changes nothing but the history.
-  claim @folder == old @folder and identical(@catalog, old @catalog)
+  claim identical(@folder, old @folder) and identical(@catalog, old @catalog)
   claim identical(@draft, Catalog { ..old @draft, history: @draft.history })
   claim if succeeds {
     (old @draft).history is some(before)
@@ -255,55 +252,59 @@ pub fn WritingTurn.forget(edit self, count: Int) -> History {
 // Makes all that has been staged live, at once.
 pub fn WritingTurn.commit(edit self) {
   claim commit.calls.size <= 1
-  claim before commit(folder, saved) { folder == old @folder and identical(saved, old @draft) }
+  claim before commit(folder, saved) {
+    identical(folder, old @folder) and identical(saved, old @draft)
+  }
+
   claim if succeeds { commit returned _ and identical(@catalog, old @draft) }
-  claim @folder == old @folder and identical(@draft, old @draft)
+  claim identical(@folder, old @folder) and identical(@draft, old @draft)
 
   commit(@folder, @draft)
   @catalog = copy @draft
 }
 
-pub fn fail_if_missing(folder: Path) {
-  if not io.exists(path(folder)) { fail FolderError.no_map }
+pub fn fail_if_missing(folder: io.Folder) {
+  if not folder.exists(file_name) { fail FolderError.no_map }
 }
 
-fn take_turn(folder: Path, is_shared: Bool) -> Turn {
+fn take_turn(folder: io.Folder, is_shared: Bool) -> Turn {
   // The catalog is read under the lock that's returned with it.
-  claim before io.read(_, _) { io.lock(shared: is_shared) returned _ }
-  claim io.lock.calls.size <= 1
-  claim before io.lock(locked, _, _) { locked == lock_path(folder) }
+  claim before io.Folder.read(_, _, _) { io.Folder.lock(shared: is_shared) returned _ }
+  claim io.Folder.lock.calls.size <= 1
+  claim before io.Folder.lock(locked, _, _) { identical(locked, folder) }
   claim if succeeds {
-    any io.lock(_, _, _) returned lock { identical(result.lock, lock) }
+    any io.Folder.lock(_, _, _) returned lock { identical(result.lock, lock) }
   }
 
   claim if succeeds {
-    any io.read(from, _) returned saved {
-      from == path(folder) and identical(decode(saved), some(result.catalog))
+    any io.Folder.read(from, name, _) returned saved {
+      identical(from, folder)
+        and name == file_name
+        and identical(decode(saved), some(result.catalog))
     }
   }
 
   fail_if_missing(folder)
-  lock = io.lock(lock_path(folder), shared: is_shared)
-  catalog = decode(io.read(path(folder))) else fail DamagedCatalog { file: path(folder).display() }
+  lock = folder.lock(shared: is_shared)
+  catalog = decode(folder.read(file_name))
+    else fail DamagedCatalog { file: folder.name_of(file_name) }
   Turn { catalog, lock }
 }
 
 // The catalog is durable when this returns.
-fn commit(folder: Path, catalog: Catalog) {
-  claim if succeeds { io.save(durable: true) returned _ }
-  claim before io.save(to, saved, _) { to == path(folder) and saved == encode(catalog) }
-  claim never uses files except [io.save]
+fn commit(folder: io.Folder, catalog: Catalog) {
+  claim if succeeds { io.Folder.save(durable: true) returned _ }
+  claim before io.Folder.save(to, name, saved, _, _) {
+    identical(to, folder) and name == file_name and saved == encode(catalog)
+  }
 
-  io.save(path(folder), encode(catalog)) catch e {
+  claim never uses files except [io.Folder.save]
+
+  folder.save(file_name, encode(catalog)) catch e {
     if e.reason is :other { fail Unconfirmed { cause: e } }
     fail e
   }
 }
-
-fn path(folder: Path) -> Path { "{folder}/catalog" }
-
-// This ending makes it a lock on the folder itself. A bare slash would be invalid after `map/.`.
-fn lock_path(folder: Path) -> Path { "{folder}/." }
 
 fn encode(catalog: Catalog) -> List<u8> {
   ground = seal(bytes.encode(Ground { strokes: catalog.strokes, regions: catalog.regions }))

@@ -2,11 +2,16 @@ import system { FakeDisk }
 
 with Fs, Disk, FileInfo, FileControl = FakeDisk.new()
 
-test "a catalog reads back as it was committed" (catalog: Catalog) {
+fn new_map() -> io.Folder {
   create("map")
-  expect begin_reading("map").catalog == Catalog {}
-  commit("map", catalog)
-  expect begin_writing("map").catalog == catalog
+  map_folder.open("map")
+}
+
+test "a catalog reads back as it was committed" (catalog: Catalog) {
+  folder = new_map()
+  expect begin_reading(folder).catalog == Catalog {}
+  commit(folder, catalog)
+  expect begin_writing(folder).catalog == catalog
 }
 
 test "a catalog that's damaged or cut short is refused, unless only its history was lost" (
@@ -23,9 +28,11 @@ test "a catalog that's damaged or cut short is refused, unless only its history 
 }
 
 test "a folder with no catalog isn't taken for an empty map" {
-  expect begin_reading("map") fails FolderError.no_map
+  expect map_folder.open("map") fails FolderError.no_map
   Fs.files["map/region.0.0.0"] = [1]
-  expect begin_writing("map") fails FolderError.no_map
+  folder = map_folder.open("map")
+  expect begin_reading(folder) fails FolderError.no_map
+  expect begin_writing(folder) fails FolderError.no_map
   expect create("map") fails FolderError.not_empty
 }
 
@@ -35,18 +42,18 @@ test "a hidden file keeps a folder from being a new map's" {
 }
 
 test "a commit whose last sync fails doesn't say that nothing happened" {
-  create("map")
+  folder = new_map()
   Disk.syncs_before_failure = 1
-  expect commit("map", Catalog { strokes: 1 }) fails Unconfirmed { .. }
-  expect begin_reading("map").catalog.strokes == 1
+  expect commit(folder, Catalog { strokes: 1 }) fails Unconfirmed { .. }
+  expect begin_reading(folder).catalog.strokes == 1
 }
 
 test "a commit whose last sync finds the disk full or read-only may have landed too" {
-  create("map")
+  folder = new_map()
   Disk.sync_yielding.answer_next(:done)
   Disk.sync_yielding.answer_next(:failed(each(:full, :denied, :read_only, :too_large)))
-  expect commit("map", Catalog { strokes: 1 }) fails Unconfirmed { .. }
-  expect begin_reading("map").catalog.strokes == 1
+  expect commit(folder, Catalog { strokes: 1 }) fails Unconfirmed { .. }
+  expect begin_reading(folder).catalog.strokes == 1
 }
 
 fn is_kept_out(is_reader: Bool) -> Bool {
@@ -58,14 +65,14 @@ fn is_kept_out(is_reader: Bool) -> Bool {
 }
 
 test "a writer keeps everyone out until its turn ends, and a reader keeps out only writers" {
-  create("map")
-  var writing = begin_writing("map")
+  folder = new_map()
+  var writing = begin_writing(folder)
   expect is_kept_out(is_reader: true) and is_kept_out(is_reader: false)
   writing.commit()
   expect is_kept_out(is_reader: true) and is_kept_out(is_reader: false)
   _ = take writing
 
-  reading = begin_reading("map")
+  reading = begin_reading(folder)
   expect not is_kept_out(is_reader: true) and is_kept_out(is_reader: false)
   _ = take reading
   expect not is_kept_out(is_reader: false)

@@ -1,9 +1,10 @@
 // Forgetting strokes is just a new catalog with a shorter history. Tidying removes their files.
 import ./catalog { WritingTurn }
 import ./history { History }
+import ./map_folder
 
 // Returns the strokes that were forgotten.
-pub fn oldest(folder: Path, count: Int) -> History {
+pub fn oldest(path: Path, count: Int) -> History {
   require count > 0
 
   // It has one turn and one commit, and succeeds just if that does.
@@ -11,7 +12,7 @@ pub fn oldest(folder: Path, count: Int) -> History {
   claim succeeds == (catalog.commit returned _)
 
   // It opens no region and no stroke's file, so neither their size nor their damage can matter.
-  claim never uses files except [catalog.begin_writing, catalog.commit]
+  claim never uses files except [map_folder.open, catalog.begin_writing, catalog.commit]
 
   // No cell changes, and no number is taken. The history loses just the strokes that it returns.
   claim before catalog.commit(_, saved) {
@@ -31,6 +32,7 @@ pub fn oldest(folder: Path, count: Int) -> History {
     last WritingTurn.forget returned forgotten and forgotten == result
   }
 
+  folder = map_folder.open(path)
   var turn = catalog.begin_writing(folder)
   forgotten = turn.forget(count)
   turn.commit()

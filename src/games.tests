@@ -11,6 +11,7 @@ import ./store
 import ./stroke { Stroke }
 import ./tidy
 import ./undo
+import ./map_folder
 
 with Fs, Disk, FileInfo, FileControl = FakeDisk.new()
 
@@ -66,8 +67,9 @@ fn expect_cells(game: Game) {
 }
 
 fn expect_history(game: Game) {
-  turn = catalog.begin_reading("map")
-  history = turn.catalog.intact_history("map")
+  folder = map_folder.open("map")
+  turn = catalog.begin_reading(folder)
+  history = turn.catalog.intact_history(folder)
   expect turn.catalog.strokes == game.strokes and history.standing == game.standing.size
   expect history.kept.map(entry => describe(entry))
     == (game.standing + game.undone.reversed()).map(past => past.describe())

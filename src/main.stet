@@ -1,13 +1,14 @@
 // campaign MAP COMMAND
 import cli
 import io
-import ./catalog { FolderError }
+import ./catalog
 import ./command { Command, Count }
 import ./flood { NotEnclosed }
 import ./footprint { TooLarge }
 import ./forget
 import ./grid { Area }
 import ./history { CantForget, Direction, History, TooFew }
+import ./map_folder { FolderError }
 import ./region
 import ./store
 import ./stroke { Stroke }
@@ -18,9 +19,10 @@ import ./undo
 // The map's files are changed in no other way, so the claims about these calls cover the program.
 claim never uses files except [
   files.read,
-  io.lock,
   io.make_folders,
-  io.sync,
+  map_folder.open,
+  io.Folder.lock,
+  io.Folder.sync,
   region.Region.stage,
   region.remove_file,
   stroke_file.Writer.add,
@@ -82,15 +84,21 @@ AlreadyPlaying is Shown {
 fn main() -> u8 {
   options = cli.read<Options>("campaign") catch e { return cli.report(e) }
   folder = options.map.path()
-  if options.command is not :play { return attempt(folder, options.command, "campaign") }
-  play(folder) catch e {
-    io.report(if e is FolderError(_) { refused } else { file_failed }, "campaign: {e}")
+  if options.command is not :play {
+    return attempt(folder, options.command, "campaign", if_no_map: refused)
   }
+
+  // Report a wrong folder before anything is typed.
+  catalog.fail_if_missing(map_folder.open(folder)) catch e {
+    return io.report(if e is FolderError(_) { refused } else { file_failed }, "campaign: {e}")
+  }
+
+  play(folder) catch e { io.report(file_failed, "campaign: {e}") }
 }
 
 // A session. It holds the map's lock only during each command, so others can look on or paint too.
+// Each command opens the folder afresh, and so gets any backup that has been restored.
 fn play(folder: Path) -> u8 {
-  catalog.fail_if_missing(folder)  // Report a wrong folder before anything is typed.
   var input = io.stdin(), line_number = 0
   while input.read_line() is some(line) {
     line_number += 1
@@ -110,12 +118,14 @@ fn play_line(folder: Path, line: Str, prefix: LogLine) -> u8 {
     return if e.reason is :help { cli.report(e) } else { io.report(mistyped, "{prefix}: {e}") }
   }
 
-  attempt(folder, command, prefix)
+  // The session began on a map, so a missing one has been taken away, perhaps for a restore.
+  attempt(folder, command, prefix, if_no_map: file_failed)
 }
 
 // Runs a command, reports any failure after `prefix`, and returns the exit code.
-fn attempt(folder: Path, command: Command, prefix: LogLine) -> u8 {
+fn attempt(folder: Path, command: Command, prefix: LogLine, if_no_map: u8) -> u8 {
   run(folder, command) catch e {
+    if e is FolderError(:no_map) { return io.report(if_no_map, "{prefix}: {e}") }
     is_refusal = e is NotEnclosed(_) | TooLarge(_) | TooFew(_) | CantForget(_)
       or e is FolderError(_) | AlreadyPlaying(_)
     return io.report(if is_refusal { refused } else { file_failed }, "{prefix}: {e}")
@@ -125,6 +135,10 @@ fn attempt(folder: Path, command: Command, prefix: LogLine) -> u8 {
 }
 
 fn run(folder: Path, command: Command) {
+  // A command opens one folder, once, so it can't change files in two maps.
+  claim io.Folder.open_to_edit.calls.size <= 1
+  claim never uses io.Folder.open_or_create
+
   match command {
     :new => catalog.create(folder)
     :paint(name, points) => draw(folder, :line(name.tile, points))
@@ -165,10 +179,12 @@ fn show(folder: Path, area: Area) {
   io.with_stdout(write => picture.print(write))
 }
 
-fn show_history(folder: Path) {
+fn show_history(path: Path) {
+  folder = map_folder.open(path)
   turn = catalog.begin_reading(folder)
   history = turn.catalog.intact_history(folder)
   _ = take turn  // A slow printer mustn't hold up the game.
+  _ = take folder
 
   if history.kept.is_empty() { say("no history") }
   for line in reverse listing(history) { say(line) }
@@ -187,10 +203,12 @@ fn listing(history: History) -> List<Text> {
   })
 }
 
-fn show_usage(folder: Path) {
+fn show_usage(path: Path) {
+  folder = map_folder.open(path)
   turn = catalog.begin_reading(folder)
   (strokes, regions) = (turn.catalog.strokes, tidy.survey(folder, turn.catalog))
   _ = take turn  // A slow printer mustn't hold up the game.
+  _ = take folder
 
   say("{strokes.with_noun("stroke", "strokes")}, {regions.size.with_noun("region", "regions")}")
   for usage in tidy.choose(regions, min_waste: 0, limit: regions.size) {

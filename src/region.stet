@@ -44,7 +44,7 @@ pub Damaged is Shown {
 // One file of a region, as a head describes it. A file that's yet to be written has no head, and
 // nothing in it is live.
 pub type Region {
-  pub readonly folder: Path,
+  pub readonly folder: read io.Folder,
   pub readonly id: RegionId,
   pub readonly generation: Size,
   pub readonly head: Head?,
@@ -56,10 +56,6 @@ pub type Region {
   } else {
     @file is none and @directory.patches.is_empty()
   }
-
-fn path(folder: Path, id: RegionId, generation: Size) -> Path {
-  "{folder}/{file_name(id, generation)}"
-}
 
 fn file_name(id: RegionId, generation: Size) -> Text { "region.{id.x}.{id.y}.{generation}" }
 
@@ -84,18 +80,21 @@ pub proof fn each_file_has_its_own_name(
 }
 
 // This needs no sync, since a file that a power cut brings back is only a leftover.
-pub fn remove_file(folder: Path, id: RegionId, generation: Size) {
-  claim before io.remove(removed, _) { removed == path(folder, id, generation) }
-  claim never uses files except [io.remove]
+pub fn remove_file(folder: io.Folder, id: RegionId, generation: Size) {
+  claim before io.Folder.remove(from, removed, _) {
+    identical(from, folder) and removed == file_name(id, generation)
+  }
 
-  io.remove(path(folder, id, generation), durable: false)
+  claim never uses files except [io.Folder.remove]
+
+  folder.remove(file_name(id, generation), durable: false)
 }
 
-pub fn Region.empty(folder: Path, id: RegionId, generation: Size) -> Region {
+pub fn Region.empty(folder: io.Folder, id: RegionId, generation: Size) -> Region {
   Region { folder, id, generation, head: none, file: none, directory: Directory { patches: Map() } }
 }
 
-pub fn Region.open(folder: Path, id: RegionId, head: Head) -> Region {
+pub fn Region.open(folder: io.Folder, id: RegionId, head: Head) -> Region {
   claim if succeeds {
     identical(result.folder, folder) and result.id == id and result.head == head
   }
@@ -107,9 +106,9 @@ pub fn Region.open(folder: Path, id: RegionId, head: Head) -> Region {
     if succeeds and io.holds(result.source_name(), file) { result.was_read_from(file) }
   }
 
-  source = path(folder, id, head.generation)
-  file = io.open(source) catch io.Error { reason: :missing, .. } {
-    fail Damaged { file: source.display(), ground: id.area(), is_missing: true }
+  name = file_name(id, head.generation)
+  file = folder.open(name) catch io.Error { reason: :missing, .. } {
+    fail Damaged { file: folder.name_of(name), ground: id.area(), is_missing: true }
   }
 
   encoded = read_blob(file, head.directory) else fail lost_region(file, id)
@@ -122,7 +121,7 @@ fn lost_region(file: io.File, id: RegionId) -> Damaged {
 }
 
 pub spec fn Region.is_named(self, name: Str) -> Bool {
-  name == path(@folder, @id, @generation).display()
+  name == @folder.name_of(file_name(@id, @generation))
 }
 
 // The name of the file that it reads.
@@ -246,7 +245,7 @@ spec fn has_one_name(file: io.File) -> Bool {
 }
 
 spec fn was_created(file: io.File) -> Bool {
-  any io.create_new(created, _) returned _ { created.display() == file.name }
+  any io.Folder.create_new(_, _, _, _, _) returned created { created.name == file.name }
 }
 
 // Writes the changed patches and a new directory into vacant space, and returns the head that would
@@ -257,9 +256,9 @@ spec fn was_created(file: io.File) -> Bool {
 // live in a copy of the map. The changes then go into a copy of the file.
 pub fn Region.stage(take self, changes: Map<Slot, Patch>) -> Head? {
   // It changes no file but its own, or a copy that it makes in a later generation.
-  claim before io.create_new(created, _) {
-    any generation: Size {
-      generation >= old @generation and created == path(old @folder, old @id, generation)
+  claim before io.Folder.create_new(folder, created, _, _, _) {
+    identical(folder, old @folder) and any generation: Size {
+      generation >= old @generation and created == file_name(old @id, generation)
     }
   }
 
@@ -289,7 +288,7 @@ pub fn Region.stage(take self, changes: Map<Slot, Patch>) -> Head? {
   // Afterward, the new head leads to each changed patch, and to what the old head does elsewhere.
   claim if succeeds and result is some(head) {
     every io.File.write_at(file, _, _) returned _ {
-      file.name == path(old @folder, old @id, head.generation).display()
+      file.name == (old @folder).name_of(file_name(old @id, head.generation))
     }
   }
 
@@ -319,15 +318,15 @@ pub fn Region.stage(take self, changes: Map<Slot, Patch>) -> Head? {
   }
 
   // A new file's name is synced too.
-  claim before io.open_to_write(_, create, durable) {
+  claim before io.Folder.open_to_write(_, _, create, _, durable) {
     durable and (create or old @head is not none)
   }
 
   claim if succeeds { io.File.write_at never failed }
   claim never uses files except [
     files.read,
-    io.create_new,
-    io.open_to_write,
+    io.Folder.create_new,
+    io.Folder.open_to_write,
     io.File.add,
     io.File.resize,
     io.File.write_at,
@@ -340,12 +339,12 @@ pub fn Region.stage(take self, changes: Map<Slot, Patch>) -> Head? {
 
   // A tidied copy gets the mode and the owner of the file that it will replace.
   if @head is none and @generation > 0 {
-    replaced = path(@folder, @id, @generation - 1)
-    _ = io.create_new(path(@folder, @id, @generation), replacing: replaced)
+    replaced = file_name(@id, @generation - 1)
+    _ = @folder.create_new(file_name(@id, @generation), replacing: replaced)
   }
 
   var space = @vacant_space()
-  var file = io.open_to_write(path(@folder, @id, @generation), create: @file is none)
+  var file = @folder.open_to_write(file_name(@id, @generation), create: @file is none)
   var generation = @generation
   if file_details.metadata_of(file).links > 1 { (file, generation) = @copy_file(file) }
 
@@ -399,14 +398,14 @@ fn Region.copy_file(self, original: io.File) -> (io.File, Size) {
   }
 
   // Its name is synced, as it is for any new file.
-  claim before io.open_to_write(_, create, durable) { create and durable }
+  claim before io.Folder.open_to_write(_, _, create, _, durable) { create and durable }
 
   live = original.read_exact(0, @vacant_space().end) else fail lost_region(original, @id)
   var generation: Size = @generation + 1
-  while io.exists(path(@folder, @id, generation)) { generation += 1 }
+  while @folder.exists(file_name(@id, generation)) { generation += 1 }
 
-  _ = io.create_new(path(@folder, @id, generation), replacing: path(@folder, @id, @generation))
-  file = io.open_to_write(path(@folder, @id, generation))
+  _ = @folder.create_new(file_name(@id, generation), replacing: file_name(@id, @generation))
+  file = @folder.open_to_write(file_name(@id, generation))
   file.add(live)
   (file, generation)
 }

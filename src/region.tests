@@ -1,4 +1,5 @@
 import system { FakeDisk }
+import ./map_folder
 
 const id = RegionId { x: -2, y: 3 }
 const region_file = "map/region.-2.3.0"
@@ -18,20 +19,22 @@ fn striped(columns: u32) -> Patch {
   patch
 }
 
-fn region_at(head: Head?) -> Region {
+fn region_at(folder: io.Folder, head: Head?) -> Region {
   if head is some(committed) {
-    Region.open("map", id, committed)
+    Region.open(folder, id, committed)
   } else {
-    Region.empty("map", id, 0)
+    Region.empty(folder, id, 0)
   }
 }
 
 fn stage_one(head: Head?, slot: Slot, columns: u32) -> Head? {
-  region_at(head).stage(Map.of_pairs([(slot, striped(columns))]))
+  folder = map_folder.open("map")
+  region_at(folder, head).stage(Map.of_pairs([(slot, striped(columns))]))
 }
 
 fn expect_stripes(head: Head?, stripes: [u32]) {
-  region = region_at(head)
+  folder = map_folder.open("map")
+  region = region_at(folder, head)
   for slot, columns in stripes { expect region.patch(slot) == striped(columns) }
 }
 
@@ -68,7 +71,10 @@ test "a region whose last patch is erased has no head" {
   expect stage_one(stage_one(none, 0, 1), 0, 0) is none
 }
 
-fn first_patch(head: Head) -> Patch { region_at(head).patch(0) }
+fn first_patch(head: Head) -> Patch {
+  folder = map_folder.open("map")
+  region_at(folder, head).patch(0)
+}
 
 test "damage to any byte is reported, and so is a file that's cut short" {
   head = try stage_one(none, 0, 1)

@@ -90,3 +90,17 @@ test "a session's next command uses the restored map" with scenarios {
     expect output("map show -1,0 2,0") == "aay \n" and files_in("old") == before
   })
 }
+
+test "a session exits with 3 if it finds the map gone, halfway through a restore" with scenarios {
+  rest = each("paint y 1,0\n", "")  // Without a line, it's the tidying that finds no map.
+  with_backup(() => {
+    session = start_command("map play")
+    session.type_text("paint x 2,0\n")
+    expect becomes_true(1m, () => session.stdout().contains("stroke 5"))
+    main_host().run_function(() => io.rename("map", "old"))
+
+    session.type_text(rest)
+    session.close_input()
+    expect session.wait_for_exit(1m) == 3 and session.stderr().contains("there's no map")
+  })
+}

@@ -3,11 +3,13 @@
 // A stroke is staged in each region that it changes and in a file of its own, and then committed by
 // one new catalog. Staging alters nothing that the old catalog leads to, so there's nothing to
 // recover after a crash.
+import io
 import lru { Lru }
 import ./catalog { Catalog, WritingTurn }
 import ./coat { Coat }
 import ./grid { Area, Point, RegionId, Slot, region_side }
 import ./history { Entry }
+import ./map_folder
 import ./patch { Patch }
 import ./picture { Picture }
 import ./region { Damaged, Region }
@@ -25,7 +27,7 @@ data Changes {
   after: Map<Slot, Patch> = Map(),
 }
 
-pub fn apply(folder: Path, stroke: Stroke) -> Outcome {
+pub fn apply(path: Path, stroke: Stroke) -> Outcome {
   // A stroke has one commit, after all of its staging, and none if any of that failed.
   claim catalog.commit.calls.size <= 1
   claim before catalog.commit(_, _) { Region.stage never failed }
@@ -80,9 +82,10 @@ pub fn apply(folder: Path, stroke: Stroke) -> Outcome {
     }
   }
 
+  folder = map_folder.open(path)
   _ = stroke.footprint()  // A stroke that's too large is refused without waiting for a turn.
   var turn = catalog.begin_writing(folder)
-  coats = lay_out(turn.folder, turn.catalog, stroke)
+  coats = lay_out(folder, turn.catalog, stroke)
   var file = turn.next_stroke_file()
   var patch_count = 0, region_count = 0, bounds: Area? = none, has_met_damage = false
   reached = Set.of(coats.flat_map(coat => coat.masks.keys()))
@@ -91,7 +94,7 @@ pub fn apply(folder: Path, stroke: Stroke) -> Outcome {
       _rest.has(other) or has_staged(other) or has_given_up(other)
     }
 
-    region = open_region(turn.folder, turn.catalog, id) catch Damaged(damage) {
+    region = open_region(folder, turn.catalog, id) catch Damaged(damage) {
       if not stroke.gives_up(id.area()) { fail damage }
       turn.give_up(id)
       has_met_damage = true
@@ -146,7 +149,7 @@ fn Changes.stretch(self, bounds: Area?, id: RegionId) -> Area? {
 
 spec fn is_next(file: Writer) -> Bool {
   any catalog.begin_writing(_) returned turn {
-    file.folder == turn.folder
+    identical(file.folder, turn.folder)
       and file.number == turn.catalog.strokes + 1
       and not turn.catalog.keeps(file.number)
   }
@@ -179,7 +182,7 @@ spec fn erases(stroke: Stroke, cell: Point) -> Bool {
   stroke is :block(' ', area) and area.has(cell)
 }
 
-fn lay_out(folder: Path, committed: Catalog, stroke: Stroke) -> List<Coat> {
+fn lay_out(folder: io.Folder, committed: Catalog, stroke: Stroke) -> List<Coat> {
   // A fill never goes on past ground that it couldn't read.
   claim if succeeds { open_region never failed and Region.patch never failed }
 
@@ -245,7 +248,8 @@ fn changed_patches(region: Region, id: RegionId, stroke: Stroke, coats: [Coat]) 
 }
 
 // The lock is released on return, so that a slow printer doesn't hold up the game.
-pub fn picture_of(folder: Path, area: Area) -> Picture {
+pub fn picture_of(path: Path, area: Area) -> Picture {
+  folder = map_folder.open(path)
   turn = catalog.begin_reading(folder)
   var picture = Picture(area)
   for id, head in turn.catalog.regions {
@@ -259,7 +263,8 @@ pub fn picture_of(folder: Path, area: Area) -> Picture {
   picture
 }
 
-pub fn open_region(folder: Path, committed: Catalog, id: RegionId) -> Region {
+pub fn open_region(folder: io.Folder, committed: Catalog, id: RegionId) -> Region {
+  from folder
   claim if succeeds {
     identical(result.folder, folder)
       and result.id == id

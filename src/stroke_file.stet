@@ -30,8 +30,6 @@ pub DamagedStroke is Shown {
   }
 }
 
-fn path(folder: Path, number: Size) -> Path { "{folder}/{file_name(number)}" }
-
 fn file_name(number: Size) -> Text { "stroke.{number}" }
 
 // Accepts only the exact spelling that `file_name` gives, so nobody's own file is taken for one.
@@ -47,29 +45,32 @@ pub proof fn each_stroke_has_its_own_file(a: Size, b: Size) {
 }
 
 // This needs no sync, since a file that a power cut brings back is only a leftover.
-pub fn remove_file(folder: Path, number: Size) {
-  claim before io.remove(removed, _) { removed == path(folder, number) }
-  claim never uses files except [io.remove]
+pub fn remove_file(folder: io.Folder, number: Size) {
+  claim before io.Folder.remove(from, removed, _) {
+    identical(from, folder) and removed == file_name(number)
+  }
 
-  io.remove(path(folder, number), durable: false)
+  claim never uses files except [io.Folder.remove]
+
+  folder.remove(file_name(number), durable: false)
 }
 
 // Writes a region at a time, so that a large stroke's patches are never all in memory.
 pub type Writer {
-  pub readonly folder: Path,
+  pub readonly folder: read io.Folder,
   pub readonly number: Size,
-  permissions_of: Path,
+  permissions_of: Text,  // The name of another file in the folder.
   file: io.File?,  // It's made by the first write, so a stroke that changes nothing leaves none.
   index: Index,
 }
-  claim if @file is some(file) { file.name == path(@folder, @number).display() }
+  claim if @file is some(file) { file.name == @folder.name_of(file_name(@number)) }
 
-pub fn Writer.new(folder: Path, number: Size, permissions_of: Path) -> Writer {
+pub fn Writer.new(folder: io.Folder, number: Size, permissions_of: Str) -> Writer {
   Writer { folder, number, permissions_of, file: none, index: Index { regions: Map() } }
 }
 
 pub fn Writer.add(edit self, id: RegionId, before: Map<Slot, Patch>, after: Map<Slot, Patch>) {
-  claim @folder == old @folder and @number == old @number
+  claim identical(@folder, old @folder) and @number == old @number
   claim never uses files except [Writer.append]
 
   sides = Sides { before: @append(encode(before)), after: @append(encode(after)) }
@@ -78,35 +79,43 @@ pub fn Writer.add(edit self, id: RegionId, before: Map<Slot, Patch>, after: Map<
 
 // Returns where the index is. The file and its name are durable by then.
 pub fn Writer.finish(take self) -> Blob {
-  claim never uses files except [Writer.append, io.File.sync, io.sync]
+  claim never uses files except [Writer.append, io.File.sync, io.Folder.sync]
   claim before Writer.append(_, _) { io.File.sync never called }
   claim if succeeds {
-    any io.File.sync(file) returned _ { file.name == path(old @folder, old @number).display() }
+    if (old @folder).name_of(file_name(old @number)) returns name {
+      any io.File.sync(file) returned _ { file.name == name }
+    }
   }
 
   claim if succeeds {
-    any io.sync(synced) returned _ { synced == old @folder }
+    any io.Folder.sync(synced, name) returned _ { identical(synced, old @folder) and name == "" }
   }
 
   index = @append(bytes.encode(@index))
   file = @file else panic("it has just been written to")
   file.sync()
-  io.sync(@folder)
+  @folder.sync()
   index
 }
 
 fn Writer.append(edit self, contents: [u8]) -> Blob {
   // It touches just its own stroke's file, and can have opened that only by creating it.
-  claim @folder == old @folder and @number == old @number
-  claim never uses files except [files.read, remove_file, io.create_new, io.File.add]
-  claim before remove_file(folder, number) { folder == old @folder and number == old @number }
-  claim before io.create_new(created, _) { created == path(old @folder, old @number) }
-  claim before io.File.add(file, _) { file.name == path(old @folder, old @number).display() }
+  claim identical(@folder, old @folder) and @number == old @number
+  claim never uses files except [files.read, remove_file, io.Folder.create_new, io.File.add]
+  claim before remove_file(folder, number) {
+    identical(folder, old @folder) and number == old @number
+  }
+
+  claim before io.Folder.create_new(folder, created, _, _, _) {
+    identical(folder, old @folder) and created == file_name(old @number)
+  }
+
+  claim before io.File.add(file, _) { file.name == (old @folder).name_of(file_name(old @number)) }
 
   if @file is none {
     // A stroke that failed may have left a file with this name, and a backup may share it.
     remove_file(@folder, @number)
-    @file = io.create_new(path(@folder, @number), replacing: @permissions_of)
+    @file = @folder.create_new(file_name(@number), replacing: @permissions_of)
   }
 
   file = @file else panic("it has just been made")
@@ -160,8 +169,11 @@ pub proof fn patches_read_back(patches: Map<Slot, Patch>) {
 
 pub type StrokeFile { file: io.File, index: Index }
 
-pub fn StrokeFile.open(folder: Path, number: Size, index_at: Blob) -> StrokeFile {
-  file = io.open(path(folder, number))
+// A stroke's file may be a symbolic link, which only the folder's `path` can follow. Should that
+// lead into another map by now, the checksums still let nothing through but this stroke's bytes.
+pub fn StrokeFile.open(folder: io.Folder, path: Path, number: Size, index_at: Blob) -> StrokeFile {
+  name = file_name(number)
+  file = folder.open(name) catch io.Error { reason: :link, .. } { io.open("{path}/{name}") }
   encoded = read_blob(file, index_at) else fail damaged(file)
   index = bytes.try_decode<Index>(encoded) else fail damaged(file)
   StrokeFile { file, index }

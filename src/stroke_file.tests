@@ -1,5 +1,6 @@
 import file_details
 import system { FakeDisk }
+import ./map_folder
 
 const id = RegionId { x: -2, y: 3 }
 
@@ -24,7 +25,8 @@ fn striped(columns_by_slot: Map<Slot, u32>) -> Map<Slot, Patch> {
 data Stripes { before: Map<Slot, u32>, after: Map<Slot, u32> }
 
 test "a stroke's patches read back, even after a power cut" (regions: Map<RegionId, Stripes>) {
-  var writer = Writer("map", 7, "map/catalog")
+  folder = map_folder.open("map")
+  var writer = Writer(folder, 7, "catalog")
   for region, stripes in regions {
     writer.add(region, striped(stripes.before), striped(stripes.after))
   }
@@ -32,7 +34,7 @@ test "a stroke's patches read back, even after a power cut" (regions: Map<Region
   index = writer.finish()
   Disk.restart(0)
 
-  file = StrokeFile.open("map", 7, index)
+  file = StrokeFile.open(map_folder.open("map"), "map", 7, index)
   expect file.regions() == regions.keys()
   expect regions.has(id) or file.patches(id, :before).is_empty()
   for region, stripes in regions {
@@ -42,13 +44,14 @@ test "a stroke's patches read back, even after a power cut" (regions: Map<Region
 }
 
 fn write_one_patch() -> Blob {
-  var writer = Writer("map", 7, "map/catalog")
+  folder = map_folder.open("map")
+  var writer = Writer(folder, 7, "catalog")
   writer.add(id, striped(Map.of_pairs([(5, 0)])), striped(Map.of_pairs([(5, 0xffff_ffff)])))
   writer.finish()
 }
 
 fn read_both_sides(index: Blob) {
-  file = StrokeFile.open("map", 7, index)
+  file = StrokeFile.open(map_folder.open("map"), "map", 7, index)
   for side in Side.all { _ = file.patches(id, side) }
 }
 
@@ -69,6 +72,13 @@ test "a failed stroke's file is replaced, and its other name keeps its bytes" {
   file_details.make_hard_link("map/other", "map/stroke.7")
   read_both_sides(write_one_patch())
   expect io.read_text("map/other") == "left over"
+}
+
+test "a stroke's file is still read if it has become a symbolic link" {
+  index = write_one_patch()
+  io.rename("map/stroke.7", "map/twin")
+  file_details.make_symlink("twin", "map/stroke.7")
+  read_both_sides(index)
 }
 
 test "a private map's stroke is private too" {

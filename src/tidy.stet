@@ -3,6 +3,7 @@
 import io
 import ./catalog { Catalog, WritingTurn }
 import ./grid { RegionId, Slot }
+import ./map_folder
 import ./patch { Patch }
 import ./region { Region }
 import ./stroke_file
@@ -17,7 +18,7 @@ pub data Report {
   tidied: List<Usage>,  // As they were beforehand, in the order that they were tidied.
 }
 
-pub fn survey(folder: Path, committed: Catalog) -> List<Usage> {
+pub fn survey(folder: io.Folder, committed: Catalog) -> List<Usage> {
   // Each region is listed, and its waste is whatever isn't live.
   claim if succeeds { result.map(usage => usage.id) == committed.regions.keys() }
   claim if succeeds {
@@ -55,7 +56,10 @@ pub fn choose(regions: [Usage], min_waste: Size, limit: Size) -> List<Usage> {
 }
 
 // Tidies the regions that waste `min_waste` bytes or more, or the worst `limit` of them.
-pub fn tidy(folder: Path, min_waste: Size, limit: Size? = none) -> Report {
+pub fn tidy(path: Path, min_waste: Size, limit: Size? = none) -> Report {
+  // It opens one folder, once, even at a session's end.
+  claim io.Folder.open_to_edit.calls.size <= 1
+
   // It never writes into a file that the committed catalog names.
   claim before WritingTurn.stage(turn, copied, _) {
     not turn.catalog.names(copied.id, copied.generation)
@@ -85,7 +89,7 @@ pub fn tidy(folder: Path, min_waste: Size, limit: Size? = none) -> Report {
   // They're chosen from all of the committed regions.
   claim before survey(surveyed, committed) {
     any catalog.begin_writing(_) returned turn {
-      surveyed == folder and identical(committed, turn.catalog)
+      identical(surveyed, turn.folder) and identical(committed, turn.catalog)
     }
   }
 
@@ -96,6 +100,7 @@ pub fn tidy(folder: Path, min_waste: Size, limit: Size? = none) -> Report {
       and most == (limit else regions.size)
   }
 
+  folder = map_folder.open(path)
   var turn = catalog.begin_writing(folder)
 
   // The survey fails if a live file is missing or cut short. A leftover may then be the best copy.
@@ -149,7 +154,9 @@ fn copy_region(edit turn: WritingTurn, id: RegionId) {
   // That file is the one that it reads, and it isn't the one that it writes.
   claim Region.open.calls.size <= 1
   claim before Region.open(folder, opened, head) {
-    folder == (old turn).folder and opened == id and (old turn).catalog.regions.get(id) == head
+    identical(folder, (old turn).folder)
+      and opened == id
+      and (old turn).catalog.regions.get(id) == head
   }
 
   claim WritingTurn.stage.calls.size <= 1
@@ -171,11 +178,11 @@ spec fn has_read(file: [u8]) -> Bool {
 fn remove_leftovers(turn: WritingTurn) -> Int {
   // A file that the catalog names is never removed.
   claim before region.remove_file(folder, id, generation) {
-    folder == turn.folder and not turn.catalog.names(id, generation)
+    identical(folder, turn.folder) and not turn.catalog.names(id, generation)
   }
 
   var removed = 0
-  for name in io.list_names(turn.folder) {
+  for name in turn.folder.list_names() {
     (id, generation) = region.parse_file_name(name) else continue
     if turn.catalog.regions.get(id)?.generation == generation { continue }
     region.remove_file(turn.folder, id, generation)
@@ -189,11 +196,11 @@ fn remove_leftovers(turn: WritingTurn) -> Int {
 fn remove_forgotten_strokes(turn: WritingTurn) {
   // A file that the history needs is never removed.
   claim before stroke_file.remove_file(folder, number) {
-    folder == turn.folder and not turn.catalog.keeps(number)
+    identical(folder, turn.folder) and not turn.catalog.keeps(number)
   }
 
   history = turn.catalog.history else return  // If it's damaged, there's no telling what it needs.
-  for name in io.list_names(turn.folder) {
+  for name in turn.folder.list_names() {
     number = stroke_file.parse_file_name(name) else continue
     if not history.keeps(number) { stroke_file.remove_file(turn.folder, number) }
   }

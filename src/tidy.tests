@@ -1,4 +1,5 @@
 import file_details
+import io
 import system { FakeDisk }
 import ./grid { Area, Point }
 import ./model { Near, Sketches, sketched_area }
@@ -12,10 +13,14 @@ fn printed(area: Area = sketched_area) -> List<u8> {
   output
 }
 
-fn usages() -> List<Usage> { survey("map", catalog.begin_reading("map").catalog) }
+fn usages() -> List<Usage> {
+  folder = map_folder.open("map")
+  survey(folder, catalog.begin_reading(folder).catalog)
+}
 
 fn kept_strokes() -> Size {
-  catalog.begin_reading("map").catalog.intact_history("map").kept.size
+  folder = map_folder.open("map")
+  catalog.begin_reading(folder).catalog.intact_history(folder).kept.size
 }
 
 test "tidying changes no cell, and leaves no waste" (first: Sketches, second: Sketches) {
@@ -60,7 +65,7 @@ fn paint_regions(wastes: [Size]) {
 
 // The columns of the regions whose copies have been committed, from west to east.
 fn tidied_columns() -> List<Int> {
-  turn = catalog.begin_reading("map")
+  turn = catalog.begin_reading(map_folder.open("map"))
   regions = turn.catalog.regions
   regions.filter_map((id, head) => if head.generation > 0 { id.x } else { none }).sorted()
 }
@@ -252,7 +257,7 @@ test "no stroke or tidying changes who may use a file, even if the power fails" 
 
   Disk.restart(Int(changes))
   expect of_catalog.is_that_of("map/catalog")
-  turn = catalog.begin_reading("map")
+  turn = catalog.begin_reading(map_folder.open("map"))
   for id, head in turn.catalog.regions {
     expect of_regions[id.x].is_that_of("map/region.{id.x}.0.{head.generation}")
   }

@@ -3,13 +3,14 @@
 import ./catalog { WritingTurn }
 import ./grid { RegionId, Slot }
 import ./history { Direction, Entry }
+import ./map_folder
 import ./patch { Patch }
 import ./region { Region }
 import ./store { open_region }
 import ./stroke_file { Side, StrokeFile }
 
 // Returns the strokes in the order that they were undone or redone.
-pub fn travel(folder: Path, direction: Direction, count: Int) -> List<Entry> {
+pub fn travel(path: Path, direction: Direction, count: Int) -> List<Entry> {
   require count > 0
 
   // It has one turn and one commit, after all of its staging, and succeeds just if that does.
@@ -50,19 +51,20 @@ pub fn travel(folder: Path, direction: Direction, count: Int) -> List<Entry> {
 
   claim before restored_patches(_, _, side) { (side is :before) == (direction is :undo) }
 
+  folder = map_folder.open(path)
   var turn = catalog.begin_writing(folder)
   strokes = turn.travel(direction, count)
-  files = strokes.map(entry => StrokeFile.open(turn.folder, entry.number, entry.index))
+  files = strokes.map(entry => StrokeFile.open(folder, path, entry.number, entry.index))
   side: Side = if direction is :undo { :before } else { :after }
   reached = Set.of(files.flat_map(file => file.regions()))
 
   // Look for damage first, so that it leaves no waste. The patches may be too many to hold on to.
   for id in reached {
-    _ = restored_patches(open_region(turn.folder, turn.catalog, id), files, side)
+    _ = restored_patches(open_region(folder, turn.catalog, id), files, side)
   }
 
   for id in reached {
-    region = open_region(turn.folder, turn.catalog, id)
+    region = open_region(folder, turn.catalog, id)
     changes = restored_patches(region, files, side)
     if not changes.is_empty() { turn.stage(region, changes) }
   }
