@@ -36,6 +36,8 @@
 17. **Forgetting changes no cell.**
 18. **Forgetting drops all that it was going to or nothing,** even after a kill. A stroke that I was
     told was forgotten never comes back.
+19. **No command that exits with 0 leaves readable ground lost.** While the catalog or any region's
+    file is a symbolic link, nothing changes the map.
 
 ## Other rules that a user would notice
 - A stroke that changes no cell prints `no change`, writes nothing and gets no number.
@@ -76,6 +78,9 @@
 - Tidying keeps each region's mode and group, and its owner too if root does the tidying. It stops
   at a region that's write-protected. A newly painted region gets the permissions of any new file.
 - A stroke's copy of a linked region keeps its permissions in the same way, and its waste too.
+- A leftover that's a symbolic link stops only a change that would write to it, and tidying removes
+  it. A stroke's file may be a link, but tidying may remove its target with a forgotten stroke.
+- A line, block or room that's too large is refused as such, even if a file is a link or damaged.
 - A damaged region fails the commands that read it, and tidying stops when it gets there. Other
   regions can still be shown and painted. A report names just the first lost ground that was met.
 - A lost patch that's given up counts as 1 changed patch, and a lost region as 256. A blank room,

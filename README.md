@@ -123,6 +123,10 @@ catalog: tidying removes the region files that the catalog doesn't name. Renamin
 (`mv keep old; mv backup keep`) is safe at any moment. A command that's under way finishes in the
 map that it began on, and a session's next command uses the restored one.
 
+MAP may be a symbolic link, but the catalog and the regions' files may not. While one of them is,
+every stroke, `undo`, `redo`, `forget` and tidying names it, changes nothing and exits with 3. So
+does any other command that has to read it. Put a copy of the file in the link's place to go on.
+
 On a map of 6.4 billion painted cells, a small stroke took 10 ms and a screenful took 5 ms. Tidying
 all of it took 16 s. The largest block takes 6 s and 190 MB of memory, and its file takes 25 MB.
 Undoing it takes 4 s and 3 MB.
@@ -214,6 +218,7 @@ and what a crash leaves on the disk.
   together, and that it's quick.
 - That erasing passes over unpainted regions, and that a region's copy keeps its permissions.
 - That hard-linked copies of a map, catalogs included, keep every byte whatever is done to another.
+- That a symbolic link in place of the catalog or a region's file stops every change.
 - That the lock makes commands take turns, that `show` holds it while it reads, and that no command
   holds it while it prints.
 - That a map from an earlier build can be shown, painted and tidied. test/maps/ keeps two.

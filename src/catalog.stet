@@ -123,9 +123,34 @@ pub fn begin_writing(folder: io.Folder) -> WritingTurn {
     identical(result.folder, folder) and identical(result.draft, result.catalog)
   }
 
+  // There's no turn until that catalog's files have been looked over for symbolic links.
+  claim if succeeds {
+    any Catalog.fail_if_linked(checked, within) returned _ {
+      identical(checked, result.catalog) and identical(within, folder)
+    }
+  }
+
   Turn { catalog, lock } = take_turn(folder, is_shared: false)
+  catalog.fail_if_linked(folder)
   folder.sync()
   WritingTurn { folder, draft: copy catalog, catalog, lock }
+}
+
+// The folder's handle follows no symbolic link, so none is read or written through. But a live file
+// that's a link may lead to another region's, so it stops even a change that wouldn't open it.
+fn Catalog.fail_if_linked(self, folder: io.Folder) {
+  // A listing gives each file's kind, which is several times quicker than asking for each.
+  file_trees.walk_in(folder, entry => {
+    name = entry.name.utf8_lossy()
+    if entry.event is :failed(reason) { fail folder.error(name, reason) }
+    if entry.event is :found(:link)
+        and region.parse_file_name(name) is some((id, generation))
+        and @regions.get(id)?.generation == generation {
+      fail folder.error(name, :link)
+    }
+
+    :skip
+  })
 }
 
 // The region was opened with the head that the catalog has for it, or is empty if there's none.

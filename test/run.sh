@@ -47,3 +47,9 @@ expect_text err 'must be X,Y'
 
 expect_exit 0 "$PROGRAM" --help
 expect_text out usage
+
+ln -s keep shortcut
+expect_exit 0 "$PROGRAM" shortcut paint x 9999,0
+ln -sf ../backup/region.0.0.0 keep/region.19.0.0
+expect_exit 3 "$PROGRAM" keep paint x 0,0
+expect_text err "\"keep/region.19.0.0\": it's a symbolic link"
