@@ -254,6 +254,20 @@ test "erasing all of a lost region gives it up, and the game goes on" with scena
   })
 }
 
+test "an eraser that would give up lost ground doesn't take an intact room with it" with scenarios {
+  with_new_map(() => {
+    for command in ["room 0,0 4,2", "room 600,0 604,2"] { _ = output(command) }
+    var saved = read_file_bytes("map/region.1.0.0") else panic("it was just painted")
+    saved[0] ^= 1
+    write_file("map/region.1.0.0", saved)
+
+    expect run_command("map block blank 0,0 999,999")
+      == refusal(3, `"map/region.1.0.0" is damaged; the lost ground is 576,0 607,31`)
+    expect output("show 0,0 4,2") == "#####\n#...#\n#####\n"
+    expect output("history").count("stroke") == 2
+  })
+}
+
 test "a reader that goes away ends the tool with 141" with scenarios {
   with_new_map(() => {
     process = start_command("map show 0,0 9,9")
