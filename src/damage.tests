@@ -1,4 +1,5 @@
 // Each way to lose ground, and the strokes that may or may not give it up.
+import io
 import server/scenarios {
   check_all_or_nothing, main_host, read_file_bytes, remove_file, run_command, write_file,
 }
@@ -113,6 +114,47 @@ test "a blank block over all of the lost ground erases it, and the map is health
     plain.set(site.cell(40, 0), 'x')
     for command in ["paint x {site.cell(40, 0)}", "info", "tidy", "play"] { _ = output(command) }
     expect output("show {corners(site.view())}") == plain.printed(site.view())
+  })
+}
+
+fn all_files() -> List<(Text, List<u8>?)> {
+  names = main_host().run_function(() => io.list_names("map"))
+  names.map(name => (name, read_file_bytes("map/{name}")))
+}
+
+// Columns and rows at the edges of the site's paint, its patches and its region.
+const columns = [-40, -1, 0, 31, 32, 63, 511, 600]
+const rows = [-40, 0, 4, 5, 31, 511]
+type Column = Int where 0 <= it < 8
+type Row = Int where 0 <= it < 6
+
+test "whatever is damaged, a block that erases readable paint can be undone, or writes nothing" (
+  site: Site,
+  harm: Harm,
+  a: (Column, Row),
+  b: (Column, Row),
+  is_wide: Bool,
+) with scenarios {
+  with_painted(site, plain => {
+    lost = site.damage(harm)
+    var block = Area.between(site.cell(columns[a.0], rows[a.1]), site.cell(columns[b.0], rows[b.1]))
+    if is_wide { block = block.join(lost) }
+    readable = plain.cells.keys().filter(cell => not is_in(lost, cell))
+    before = all_files()
+
+    result = run_command("map block blank {corners(block)}")
+    if result.exit_code != 0 {
+      expect result.exit_code == 3 and all_files() == before
+    } else if readable.any(cell => is_in(block, cell)) {
+      expect output("undo") == "undid {result.stdout}"
+    }
+
+    for area in [
+      Area.between(site.cell(-1, 0), site.cell(-1, 31)),
+      Area.between(site.cell(0, 0), site.cell(31, 31)),
+    ] {
+      if not lost.covers(area) { expect output("show {corners(area)}") == plain.printed(area) }
+    }
   })
 }
 

@@ -62,6 +62,11 @@ pub fn apply(path: Path, stroke: Stroke) -> Outcome {
         and any Writer.finish(_) returned index { entry.index == index })
   }
 
+  // It goes without an entry, and so can't be undone, only if it changed no readable patch.
+  claim before WritingTurn.count_stroke(_, counted) {
+    counted is not none or every Writer.add(_, _, before, _) returned _ { before.is_empty() }
+  }
+
   // It gives up a region only if that's lost, and it erases every cell there.
   claim before WritingTurn.give_up(_, id) {
     open_region(id: id) failed Damaged { .. }
