@@ -6,6 +6,10 @@
   refused, with exit code 1. It can forget any of the strokes that stand, or the whole history. The
   alternative is to forget the later undone strokes too, but that's more than was asked for, and
   can't be taken back.
+- **Is the paint that `show` still prints from a file that's cut short "readable"?** I took it as
+  lost, like the rest of that region, since that's what the report of damage says. So a block over
+  the whole region gives it up, and can't be undone. No stroke can build on such a file, so refusing
+  that block would leave no way to get past the damage.
 
 ## Rules that must always hold
 1. **A stroke lands whole.** It appears in every region that it crosses, or in none.
@@ -38,6 +42,7 @@
     told was forgotten never comes back.
 19. **No command that exits with 0 leaves readable ground lost.** While the catalog or any region's
     file is a symbolic link, nothing changes the map.
+20. **Any stroke that erases readable paint can be undone straight afterwards.**
 
 ## Other rules that a user would notice
 - A stroke that changes no cell prints `no change`, writes nothing and gets no number.

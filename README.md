@@ -91,9 +91,11 @@ patch. If you have no backup, give that ground up with a `block blank` that cove
     campaign: "keep/region.0.0.0" is damaged; the lost ground is 0,0 511,511
     $ campaign keep block blank 0,0 511,511
     stroke 5: 256 patches in 1 region
+    gave up lost ground, and emptied the history
 
-It can then be shown, painted and tidied again. Giving ground up can't be undone, and empties the
-history. Any other stroke, undo or redo that meets lost ground exits with 3, and changes no cell.
+It can then be shown, painted and tidied again. Giving ground up can't be undone, so the block may
+cover blank cells too, but no readable paint. One that does exits with 3, reports the damage and
+changes no cell. So does any other stroke, undo or redo that meets lost ground.
 
 Damage to the history only stops undoing and redoing, and listing and forgetting if it's in the list
 itself. You can still paint, show and tidy. Strokes can be forgotten even if ground is lost.
@@ -167,6 +169,8 @@ and what a crash leaves on the disk.
   nothing. That they're written into the file, and found there again, is only tested.
 - A stroke writes and replaces no stroke file but that of the next number. That the history doesn't
   have this number yet is checked on every stroke.
+- A stroke that changes any patch that it could read is added to the history, or doesn't commit. A
+  stroke is reported as giving ground up just when it isn't added.
 - An undo or redo commits once, after all of its writes to regions. That commit marks just the
   strokes that it reports as undone or redone. It succeeds only if the commit did, and never commits
   after a read of a region or a stroke's file has failed.
@@ -212,8 +216,9 @@ and what a crash leaves on the disk.
 - That forgetting drops all of its strokes or none after a kill, a power cut or a disk error, and
   that one which was reported never comes back. These are simulated. The generated games check undo
   and redo after it.
-- That just a stroke which gives ground up empties the history, that a damaged history stops nothing
-  else, and that tidying removes the files of forgotten strokes.
+- That just a stroke which gives ground up empties the history, that a block which may not give it
+  up writes nothing, that a damaged history stops nothing else, and that tidying removes the files
+  of forgotten strokes.
 - That just the strokes that are too large are refused, with a room's wall and floor counted
   together, and that it's quick.
 - That erasing passes over unpainted regions, and that a region's copy keeps its permissions.

@@ -19,6 +19,8 @@ fn output(command: Str) -> Text {
   result.stdout
 }
 
+const gave_up = "gave up lost ground, and emptied the history\n"
+
 fn expect_report(command: Str, lost: Area) {
   result = run_command("map {command}")
   expect result.exit_code == 3 and result.stdout == ""
@@ -91,7 +93,12 @@ fn widened(area: Area, margins: [Int]) -> Area {
 
 fn is_in(area: Area, cell: Point) -> Bool { area.columns.has(cell.x) and area.rows.has(cell.y) }
 
-test "a blank block over all of the lost ground erases it, and the map is healthy again" (
+// All of a site's readable paint is to the west of its lost ground.
+fn part_west_of(lost: Area, block: Area) -> Area {
+  Area.between(block.top_left(), at(lost.columns.first - 1, block.rows.last))
+}
+
+test "a blank block gives up lost ground once it covers no other paint, and the map is healthy" (
   site: Site,
   harm: Harm,
   margins: [Margin; 4],
@@ -102,12 +109,18 @@ test "a blank block over all of the lost ground erases it, and the map is health
     var plain = copy before
     plain.cells.retain((cell, _) => not is_in(block, cell))
     others = before.cells.keys().filter(cell => is_in(block, cell) and not is_in(lost, cell))
-    patches = Set.of(others.map(cell => cell.patch())).size
-      + if harm is :bad_patch { 1 } else { 256 }
-    regions = if is_in(block, site.cell(-1, 0)) { "2 regions" } else { "1 region" }
+    if not others.is_empty() {
+      expect_report("block blank {corners(block)}", lost)
+      expect output("history").count("stroke") == 3
+      _ = output("block blank {corners(part_west_of(lost, block))}")
+    }
 
+    (number, patches) = (
+      if others.is_empty() { 4 } else { 5 },
+      if harm is :bad_patch { "1 patch" } else { "256 patches" },
+    )
     expect output("block blank {corners(block)}")
-      == "stroke 4: {patches.with_noun("patch", "patches")} in {regions}\n"
+      == "stroke {number}: {patches} in 1 region\n{gave_up}"
     expect output("history") == "no history\n"
     expect output("show {corners(site.view())}") == plain.printed(site.view())
 
@@ -218,9 +231,9 @@ test "each lost patch of a region is given up by itself, and the others stay" wi
     write_file("map/region.0.0.1", saved.replace("x ", "? ").replace("z ", "? "))
     last = Area.between(at(64, 0), at(95, 31))
     expect_report("block blank 0,0 64,31", last)
-    expect output("block blank 0,0 31,31") == "stroke 4: 1 patch in 1 region\n"
+    expect output("block blank 0,0 31,31") == "stroke 4: 1 patch in 1 region\n{gave_up}"
     expect_report("tidy", last)
-    expect output("block blank {corners(last)}") == "stroke 5: 1 patch in 1 region\n"
+    expect output("block blank {corners(last)}") == "stroke 5: 1 patch in 1 region\n{gave_up}"
     expect output("show 0,0 64,0") == "{" ".repeat(32)}y{" ".repeat(32)}\n"
   })
 }
@@ -233,12 +246,14 @@ test "show still prints the patches that a file has kept, if it's cut short" wit
   })
 }
 
-test "whatever fails, lost ground is given up with the rest of the stroke or not at all"
+test "whatever fails, lost ground is given up in all of the stroke's regions or in none"
     with scenarios {
   (site, harm) = (Site { x: 0, y: 0 }, each(Harm.removed, :overwritten, :bad_patch))
   with_painted(site, _ => {
-    block = widened(site.damage(harm), [40, 0, 0, 0])
-    check_all_or_nothing("map block blank {corners(block)}", reads: [
+    _ = site.damage(harm)
+    _ = Site { x: -1, y: 0 }.damage(:overwritten)
+    if harm is :bad_patch { _ = output("block blank 0,0 31,31") }
+    check_all_or_nothing("map block blank -512,0 511,511", reads: [
       "map show -1,0 -1,0",
       "map show 0,0 63,0",
     ])

@@ -142,7 +142,8 @@ test "a lost patch stops just the strokes that changed it" with scenarios {
     expect run_command("map fill x 999,999").exit_code == 1
     expect output("redo") == "redid stroke 4: 1 patch in 1 region\n"
 
-    expect output("block blank 0,0 31,31") == "stroke 5: 1 patch in 1 region\n"
+    expect output("block blank 0,0 31,31").lines()
+      == ["stroke 5: 1 patch in 1 region", "gave up lost ground, and emptied the history"]
     expect output("history") == "no history\n"
     _ = output("tidy")
     expect not all_files().any(((name, _)) => name.starts_with("stroke."))

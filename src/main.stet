@@ -159,6 +159,8 @@ fn run(folder: Path, command: Command) {
 fn draw(folder: Path, stroke: Stroke) {
   match store.apply(folder, stroke) {
     :landed(number, patches, regions) => say(summary(number, patches, regions))
+    :gave_up(number, patches, regions) =>
+      say("{summary(number, patches, regions)}\ngave up lost ground, and emptied the history")
     :unchanged => say("no change")
   }
 }

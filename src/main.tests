@@ -242,13 +242,21 @@ test "erasing all of a lost region gives it up, and the game goes on" with scena
     for command in ["room 0,0 4,2", "room 600,0 604,2"] { _ = output(command) }
     write_file("map/region.0.0.0", "junk")
 
-    partly = run_command("map block blank 0,0 511,510")
-    expect output("block blank -5,-5 600,511") == "stroke 3: 257 patches in 2 regions\n"
-    expect partly == damage("0,0 511,511")
+    for command in [
+      "block blank 0,0 511,510",
+      "block blank -5,-5 600,511",
+      "paint x 0,3 2097151,3",
+    ] {
+      expect run_command("map {command}") == damage("0,0 511,511")
+    }
+
+    expect output("show 599,0 604,3") == " #####\n #...#\n #####\n      \n"
+    expect output("block blank -5,-5 599,511").lines()
+      == ["stroke 3: 256 patches in 1 region", "gave up lost ground, and emptied the history"]
 
     expect output("show 0,0 4,0") == "     \n"
-    expect output("show 599,0 604,2") == "  ####\n  ...#\n  ####\n"
-    expect output("paint x 0,0") == "stroke 4: 1 patch in 1 region\n"
+    expect output("show 599,0 604,2") == " #####\n #...#\n #####\n"
+    expect output("paint x 0,0 600,0") == "stroke 4: 19 patches in 2 regions\n"
     expect output("tidy").starts_with("tidied region 1,0, ")
     expect output("info").starts_with("4 strokes, 2 regions\n")
   })
@@ -265,6 +273,34 @@ test "an eraser that would give up lost ground doesn't take an intact room with 
       == refusal(3, `"map/region.1.0.0" is damaged; the lost ground is 576,0 607,31`)
     expect output("show 0,0 4,2") == "#####\n#...#\n#####\n"
     expect output("history").count("stroke") == 2
+  })
+}
+
+test "one painted cell stops a block from giving ground up, and blank cells don't" with scenarios {
+  with_new_map(() => {
+    _ = output("play", input: "room 0,0 4,2\nroom 600,0 604,2\npaint + 4,1\n")
+    write_file("map/region.1.0.0", "junk")
+    expect run_command("map block blank 4,0 1023,511")
+      == refusal(3, `"map/region.1.0.0" is damaged; the lost ground is 512,0 1023,511`)
+    expect output("history").count("stroke") == 3
+    expect output("undo") == "undid stroke 3: 1 patch in 1 region\n"
+    expect output("show 0,0 4,2") == "#####\n#...#\n#####\n"
+
+    expect output("block blank 5,0 2000,2000").lines()
+      == ["stroke 4: 256 patches in 1 region", "gave up lost ground, and emptied the history"]
+    script = "history\nshow 600,0 604,0\nblock blank 0,0 1023,511\nundo\nshow 0,0 4,2\n"
+    session = run_command("map play", input: "{script}fill blank 100,100\nfill x 100,100\n")
+    expect session.exit_code == 1 and session.stderr.contains("isn't enclosed")
+    expect session.stdout.lines() == [
+      "no history",
+      "     ",
+      "stroke 5: 1 patch in 1 region",
+      "undid stroke 5: 1 patch in 1 region",
+      "#####",
+      "#...#",
+      "#####",
+      "no change",
+    ]
   })
 }
 

@@ -39,6 +39,14 @@ pub fn Patch.cells_holding(self, tile: Tile) -> Mask {
   mask
 }
 
+pub fn Patch.has_paint_under(self, mask: Mask) -> Bool {
+  for y, blanks in @cells_holding(blank) {
+    if (mask[y] & ~blanks) != 0 { return true }
+  }
+
+  false
+}
+
 // The smallest rectangle around the cells that differ, if the top left cell is at `corner`.
 pub fn Patch.differences(self, other: Patch, corner: Point) -> Area? {
   var bounds: Area? = none

@@ -15,16 +15,21 @@ import ./picture { Picture }
 import ./region { Damaged, Region }
 import ./stroke { Stroke }
 import ./stroke_file { Writer }
+import ./tiles { blank }
 
 // A fill may cross more regions than a process can have files open.
 const max_open_regions = 128
 
-pub type Outcome = landed(number: Int, patches: Int, regions: Int) | unchanged
+pub type Outcome =
+  | landed(number: Int, patches: Int, regions: Int)
+  | gave_up(number: Int, patches: Int, regions: Int)  // It landed, and emptied the history.
+  | unchanged
 
 // The patches that a stroke changes in one region.
 data Changes {
   before: Map<Slot, Patch> = Map(),  // A lost patch has no entry here.
   after: Map<Slot, Patch> = Map(),
+  given_up: Damaged? = none,  // The first lost patch.
 }
 
 pub fn apply(path: Path, stroke: Stroke) -> Outcome {
@@ -67,6 +72,11 @@ pub fn apply(path: Path, stroke: Stroke) -> Outcome {
     counted is not none or every Writer.add(_, _, before, _) returned _ { before.is_empty() }
   }
 
+  // It says that it gave ground up just when it went without one.
+  claim if succeeds {
+    (result is :gave_up(_, _, _)) == (WritingTurn.count_stroke(entry: none) called)
+  }
+
   // It gives up a region only if that's lost, and it erases every cell there.
   claim before WritingTurn.give_up(_, id) {
     open_region(id: id) failed Damaged { .. }
@@ -91,8 +101,13 @@ pub fn apply(path: Path, stroke: Stroke) -> Outcome {
   _ = stroke.footprint()  // A stroke that's too large is refused without waiting for a turn.
   var turn = catalog.begin_writing(folder)
   coats = lay_out(folder, turn.catalog, stroke)
+  if stroke is :block(tile, _) and tile == blank {
+    fail_if_paint_is_at_stake(folder, turn.catalog, stroke, coats)
+  }
+
   var file = turn.next_stroke_file()
-  var patch_count = 0, region_count = 0, bounds: Area? = none, has_met_damage = false
+  var patch_count = 0, region_count = 0, bounds: Area? = none
+  var given_up: Damaged? = none, has_changed_readable = false
   reached = Set.of(coats.flat_map(coat => coat.masks.keys()))
   for id in reached {
     invariant every other in reached {
@@ -102,7 +117,7 @@ pub fn apply(path: Path, stroke: Stroke) -> Outcome {
     region = open_region(folder, turn.catalog, id) catch Damaged(damage) {
       if not stroke.gives_up(id.area()) { fail damage }
       turn.give_up(id)
-      has_met_damage = true
+      given_up = given_up else damage
       patch_count += region_side * region_side
       region_count += 1
       continue
@@ -112,16 +127,21 @@ pub fn apply(path: Path, stroke: Stroke) -> Outcome {
     if changes.after.is_empty() { continue }
     turn.stage(region, changes.after)
     file.add(id, changes.before, changes.after)
-    if changes.has_lost_patch() { has_met_damage = true }
+    given_up = given_up else changes.given_up
+    if not changes.before.is_empty() { has_changed_readable = true }
     bounds = changes.stretch(bounds, id)
     patch_count += changes.after.size
     region_count += 1
   }
 
   if region_count == 0 { return :unchanged }
+
+  // A failing disk may have lost ground since the look ahead.
+  if has_changed_readable and given_up is some(damage) { fail damage }
+
   (number, index) = (file.number, file.finish())
   var entry: Entry? = none
-  if not has_met_damage {
+  if given_up is none {
     area = bounds else panic("a cell has changed")
     entry = Entry {
       number,
@@ -136,10 +156,36 @@ pub fn apply(path: Path, stroke: Stroke) -> Outcome {
 
   turn.count_stroke(entry)
   turn.commit()
-  :landed(turn.catalog.strokes, patch_count, region_count)
+  if entry is none { return :gave_up(number, patch_count, region_count) }
+  :landed(number, patch_count, region_count)
 }
 
-fn Changes.has_lost_patch(self) -> Bool { @after.any((slot, _) => not @before.has(slot)) }
+// Giving ground up can't be undone, so an eraser may not do that and also erase readable paint.
+// This looks ahead of the stroke's writes, so that a refusal leaves every file as it was.
+fn fail_if_paint_is_at_stake(folder: io.Folder, committed: Catalog, eraser: Stroke, coats: [Coat]) {
+  var given_up: Damaged? = none, erases_paint = false
+  for coat in coats {
+    for id, masks in coat.masks {
+      region = open_region(folder, committed, id) catch Damaged(damage) {
+        if not eraser.gives_up(damage.ground) { fail damage }
+        given_up = given_up else damage
+        continue
+      }
+
+      for slot, mask in masks {
+        patch = region.patch(slot) catch Damaged(damage) {
+          if not eraser.gives_up(damage.ground) { fail damage }
+          given_up = given_up else damage
+          continue
+        }
+
+        erases_paint = erases_paint or patch.has_paint_under(mask)
+      }
+    }
+  }
+
+  if erases_paint and given_up is some(damage) { fail damage }
+}
 
 // The smallest rectangle around `bounds` and the cells that changed.
 fn Changes.stretch(self, bounds: Area?, id: RegionId) -> Area? {
@@ -239,6 +285,7 @@ fn changed_patches(region: Region, id: RegionId, stroke: Stroke, coats: [Coat]) 
     before = region.patch(slot) catch Damaged(damage) {
       if not stroke.gives_up(id.patch(slot).area()) { fail damage }
       changes.after[slot] = Patch.blank()
+      changes.given_up = changes.given_up else damage
       continue
     }
 

@@ -116,7 +116,10 @@ test "strokes are undone and redone across sessions, until ground is given up" w
 
     expect_session(
       [
-        ("block blank 512,0 1023,511", ["stroke 7: 256 patches in 1 region"]),
+        (
+          "block blank 512,0 1023,511",
+          ["stroke 7: 256 patches in 1 region", "gave up lost ground, and emptied the history"],
+        ),
         ("history", ["no history"]),
         ("show 510,0 512,0", [" o "]),
         ("undo", []),
