@@ -4,7 +4,12 @@ import io
 import system { FakeDisk }
 import ./catalog
 import ./grid { Area, Point }
+import ./history { Direction, TooFew }
+import ./map_folder
+import ./model { Game, Ink }
+import ./region
 import ./store
+import ./stroke { Stroke }
 import ./tidy
 import ./undo
 
@@ -44,4 +49,124 @@ test "a write-protected room can't be painted, erased or undone" {
 
   _ = tidy.tidy("map", min_waste: 1)
   expect Fs.files == before and printed(room) == "#####\n#...#\n#####\n"
+}
+
+test "lost ground in a write-protected file isn't given up" {
+  stamp_room()
+  file = io.open_to_write("map/region.0.0.0")
+  if each(true, false) { file.resize(1) } else { file.write_at(0, "?") }
+  file_details.chmod("map/region.0.0.0", 0o444)
+  expect store.apply("map", :block(' ', Area.between(at(0, 0), at(511, 511)))) fails io.Error {
+    reason: :denied,
+    ..,
+  }
+}
+
+// A row of four cells, half of which are in each of two regions.
+type Column = Int where -2 <= it < 2
+const row = Area.between(Point { x: -2, y: 0 }, Point { x: 1, y: 0 })
+
+fn half(x: Int) -> Area { Area.between(at(2 * x, 0), at(2 * x + 1, 0)) }
+
+type Step =
+  | paint(Ink, Column, Column)
+  | erase_half(is_west: Bool)
+  | travel(Direction)
+  | tidy
+  | back_up
+  | protect(file: u8)
+
+type Steps = List<Step> where it.size <= 10
+
+// Leftovers too.
+fn region_files() -> List<Text> {
+  io.list_names("map").filter(name => name.starts_with("region."))
+}
+
+fn live_file(x: Int) -> Text? {
+  turn = catalog.begin_reading(map_folder.open("map"))
+  head = try turn.catalog.regions.get(grid.RegionId { x, y: 0 })
+  "region.{x}.0.{head.generation}"
+}
+
+fn is_protected(name: Str) -> Bool {
+  file_details.metadata("map/{name}", follow: false)?.mode == 0o444
+}
+
+// Checks a change that would take the map from `game` to `wanted`. Returns whether it landed.
+fn lands<E>(game: Game, wanted: Game, change: fn() fails E | io.Error) -> Bool {
+  changed = [-1, 0].filter(x => game.map.printed(half(x)) != wanted.map.printed(half(x)))
+  must_stop = changed.any(x => live_file(x) is some(name) and is_protected(name))
+  may_stop = changed.any(x => {
+    region_files().any(name => name.starts_with("region.{x}.") and is_protected(name))
+  })
+
+  change() catch io.Error { reason: :denied, .. } {
+    expect may_stop
+    return false
+  }
+
+  expect not must_stop
+  true
+}
+
+fn draw(edit game: Game, stroke: Stroke) {
+  var wanted = copy game
+  expect wanted.apply(stroke)
+  if not lands(game, wanted, () => { _ = store.apply("map", stroke) }) { return }
+  if wanted.strokes > game.strokes {
+    _ = undo.travel("map", :undo, 1)
+    expect printed(row) == game.map.printed(row)
+    _ = undo.travel("map", :redo, 1)
+  }
+
+  game = wanted
+}
+
+fn travel(edit game: Game, direction: Direction) {
+  var wanted = copy game
+  past = if direction is :undo { wanted.undo() } else { wanted.redo() }
+  if past is none { return }
+  if lands(game, wanted, () => { _ = undo.travel("map", direction, 1) }) { game = wanted }
+}
+
+fn back_up(number: Int) {
+  io.make_folders("backup{number}")
+  for name in io.list_names("map") {
+    file_details.make_hard_link("map/{name}", "backup{number}/{name}")
+  }
+}
+
+fn play(steps: [Step]) {
+  catalog.create("map")
+  var game = Game {}
+  draw(edit game, :block('.', row))
+  for number, step in steps {
+    match step {
+      :paint(ink, from, to) => draw(edit game, :line(ink.tile, [at(from, 0), at(to, 0)]))
+      :erase_half(is_west) => draw(edit game, :block(' ', half(if is_west { -1 } else { 0 })))
+      :travel(direction) => travel(edit game, direction)
+      :tidy => _ = tidy.tidy("map", min_waste: 1) catch io.Error { reason: :denied, .. } {
+        continue
+      }
+      :back_up => back_up(number)
+      :protect(choice) => {
+        names = region_files()
+        if names.is_empty() { continue }
+        file_details.chmod("map/{names[Int(choice) % names.size]}", 0o444)
+      }
+    }
+
+    expect printed(row) == game.map.printed(row)
+  }
+}
+
+test "no cell of a protected region changes, and any stroke that lands can be undone at once" (
+  steps: Steps,
+) {
+  play(steps)
+}
+
+test "an eraser doesn't land if a protected leftover would stop its undo" {
+  play([:back_up, :paint(:wall, 0, 0), :protect(1), :erase_half(false)])
 }
