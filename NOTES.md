@@ -43,6 +43,7 @@
 19. **No command that exits with 0 leaves readable ground lost.** While the catalog or any region's
     file is a symbolic link, nothing changes the map.
 20. **Any stroke that erases readable paint can be undone straight afterwards.**
+21. **No cell of a write-protected region changes,** even by erasing it, undoing it or giving it up.
 
 ## Other rules that a user would notice
 - A stroke that changes no cell prints `no change`, writes nothing and gets no number.
@@ -86,6 +87,8 @@
 - A leftover that's a symbolic link stops only a change that would write to it, and tidying removes
   it. A stroke's file may be a link, but tidying may remove its target with a forgotten stroke.
 - A line, block or room that's too large is refused as such, even if a file is a link or damaged.
+- A stroke, undo or redo that blanks a whole region is also stopped by a leftover `region.X.Y.0`
+  that couldn't be written, since putting the region back would need it. Tidying removes that file.
 - A damaged region fails the commands that read it, and tidying stops when it gets there. Other
   regions can still be shown and painted. A report names just the first lost ground that was met.
 - A lost patch that's given up counts as 1 changed patch, and a lost region as 256. A blank room,

@@ -129,6 +129,9 @@ MAP may be a symbolic link, but the catalog and the regions' files may not. Whil
 every stroke, `undo`, `redo`, `forget` and tidying names it, changes nothing and exits with 3. So
 does any other command that has to read it. Put a copy of the file in the link's place to go on.
 
+To keep a region as it is, write-protect its file. Any stroke, undo or redo that would change a cell
+there is then denied, and exits with 3.
+
 On a map of 6.4 billion painted cells, a small stroke took 10 ms and a screenful took 5 ms. Tidying
 all of it took 16 s. The largest block takes 6 s and 190 MB of memory, and its file takes 25 MB.
 Undoing it takes 4 s and 3 MB.
@@ -224,6 +227,8 @@ and what a crash leaves on the disk.
 - That erasing passes over unpainted regions, and that a region's copy keeps its permissions.
 - That hard-linked copies of a map, catalogs included, keep every byte whatever is done to another.
 - That a symbolic link in place of the catalog or a region's file stops every change.
+- That no stroke, undo or redo changes a write-protected region, and that a stroke which lands can
+  be undone straight afterwards, whichever region files are protected.
 - That the lock makes commands take turns, that `show` holds it while it reads, and that no command
   holds it while it prints.
 - That a map from an earlier build can be shown, painted and tidied. test/maps/ keeps two.

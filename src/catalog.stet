@@ -194,9 +194,13 @@ pub fn WritingTurn.stage(edit self, take region: Region, changes: Map<Slot, Patc
 // Makes a region blank in the draft, without reading it. Its file becomes a leftover.
 pub fn WritingTurn.give_up(edit self, id: RegionId) {
   claim identical(@folder, old @folder) and identical(@catalog, old @catalog)
-  claim not @draft.regions.has(id)
+  claim if succeeds { not @draft.regions.has(id) }
   claim every other: RegionId {
     other == id or @draft.regions.get(other) == (old @draft).regions.get(other)
+  }
+
+  if @catalog.regions.get(id) is some(head) {
+    region.fail_if_protected(@folder, id, head.generation)
   }
 
   @draft.set_head(id, none)

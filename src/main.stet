@@ -24,6 +24,7 @@ claim never uses files except [
   io.Folder.lock,
   io.Folder.sync,
   region.Region.stage,
+  region.fail_if_protected,
   region.remove_file,
   stroke_file.Writer.add,
   stroke_file.Writer.finish,

@@ -7,7 +7,6 @@ import ./grid { Area, Point }
 import ./history { Direction, TooFew }
 import ./map_folder
 import ./model { Game, Ink }
-import ./region
 import ./store
 import ./stroke { Stroke }
 import ./tidy

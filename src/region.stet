@@ -90,6 +90,19 @@ pub fn remove_file(folder: io.Folder, id: RegionId, generation: Size) {
   folder.remove(file_name(id, generation), durable: false)
 }
 
+// Fails if the file is there, and this user may not write it.
+pub fn fail_if_protected(folder: io.Folder, id: RegionId, generation: Size) {
+  claim before io.Folder.open_to_write(_, _, create, _, _) { not create }
+  claim never uses files except [io.Folder.open_to_write]
+
+  _ = folder.open_to_write(
+    file_name(id, generation),
+    create: false,
+  ) catch io.Error { reason: :missing, .. } {
+    return
+  }
+}
+
 pub fn Region.empty(folder: io.Folder, id: RegionId, generation: Size) -> Region {
   Region { folder, id, generation, head: none, file: none, directory: Directory { patches: Map() } }
 }
@@ -244,6 +257,14 @@ spec fn has_one_name(file: io.File) -> Bool {
   }
 }
 
+// The file has been opened for writing, or has been found to be missing.
+spec fn was_unprotected(name: Str) -> Bool {
+  (any io.Folder.open_to_write(_, opened, _, _, _) returned _ { opened == name })
+    or any io.Folder.open_to_write(_, opened, _, _, _) failed problem {
+      opened == name and problem.reason is :missing
+    }
+}
+
 spec fn was_created(file: io.File) -> Bool {
   any io.Folder.create_new(_, _, _, _, _) returned created { created.name == file.name }
 }
@@ -317,6 +338,11 @@ pub fn Region.stage(take self, changes: Map<Slot, Patch>) -> Head? {
     }
   }
 
+  // A saved region is changed, or even blanked, only if its file may be written.
+  claim if succeeds and old @head is not none {
+    was_unprotected(file_name(old @id, old @generation))
+  }
+
   // A new file's name is synced too.
   claim before io.Folder.open_to_write(_, _, create, _, durable) {
     durable and (create or old @head is not none)
@@ -335,7 +361,10 @@ pub fn Region.stage(take self, changes: Map<Slot, Patch>) -> Head? {
 
   var patches = copy @directory.patches
   patches.retain((slot, _) => not changes.has(slot))
-  if patches.is_empty() and changes.all((_, patch) => patch.is_blank()) { return none }
+  if patches.is_empty() and changes.all((_, patch) => patch.is_blank()) {
+    if @head is not none { @fail_if_unerasable() }
+    return none
+  }
 
   // A tidied copy gets the mode and the owner of the file that it will replace.
   if @head is none and @generation > 0 {
@@ -379,6 +408,13 @@ pub fn Region.stage(take self, changes: Map<Slot, Patch>) -> Head? {
   directory = write_blob(file, edit space, bytes.encode(Directory { patches }))
   file.sync()
   Head { generation, directory, live_bytes: patch_bytes + directory.extent.size }
+}
+
+// Blanking a region writes nothing, but is denied as any other change is. And undoing it will start
+// again at generation 0, in any file that's left there, so that has to be fit for writing too.
+fn Region.fail_if_unerasable(self) {
+  fail_if_protected(@folder, @id, @generation)
+  if @generation > 0 { fail_if_protected(@folder, @id, 0) }
 }
 
 // Copies the live part of the region's file to the first later generation that has no file, with
