@@ -1,4 +1,4 @@
-// Region files that this user may not write.
+// Region files that this user may not write, or whose group this user isn't in.
 import file_details
 import io
 import system { FakeDisk }
@@ -59,6 +59,42 @@ test "lost ground in a write-protected file isn't given up" {
     reason: :denied,
     ..,
   }
+}
+
+// This user isn't root, and is in just the one group.
+fn become_player() {
+  file_details.chown(".", 1000, 1000)
+  (Fs.user, Fs.group) = (1000, 1000)
+}
+
+// Root gives the file to another group.
+fn share(name: Str, mode: Int) {
+  user = replace(edit Fs.user, 0)
+  file_details.chown("map/{name}", none, 77)
+  file_details.chmod("map/{name}", mode)
+  Fs.user = user
+}
+
+fn access_to(name: Str) -> (Int, Int)? {
+  file = try file_details.metadata("map/{name}", follow: false)
+  (file.mode, file.group)
+}
+
+test "a region isn't copied by someone who can't keep its group" {
+  become_player()
+  stamp_room()
+  _ = store.apply("map", :line('x', [at(1, 1)]))
+  share("region.0.0.0", 0o660)
+  before = copy Fs.files
+  if each(true, false) {
+    expect tidy.tidy("map", min_waste: 1) fails _
+  } else {
+    back_up(0)
+    expect store.apply("map", :line('y', [at(1, 1)])) fails _
+  }
+
+  expect region_files() == ["region.0.0.0"] and access_to("region.0.0.0") == (0o660, 77)
+  expect before.all((name, saved) => io.read(system.any_path(name)) == saved)
 }
 
 // A row of four cells, half of which are in each of two regions.
