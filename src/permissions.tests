@@ -110,6 +110,9 @@ type Step =
   | tidy
   | back_up
   | protect(file: u8)
+  | share(file: u8, others_mode: OthersMode)
+
+type OthersMode = Int where 0 <= it <= 0o77
 
 type Steps = List<Step> where it.size <= 10
 
@@ -124,8 +127,16 @@ fn live_file(x: Int) -> Text? {
   "region.{x}.0.{head.generation}"
 }
 
-fn is_protected(name: Str) -> Bool {
-  file_details.metadata("map/{name}", follow: false)?.mode == 0o444
+fn is_protected(name: Str) -> Bool { access_to(name)?.0 == 0o444 }
+
+// Its group matters only to a copy, which a stroke makes if it has a second name.
+fn is_out_of_reach(name: Str) -> Bool {
+  file = file_details.metadata("map/{name}", follow: false) else return false
+  is_protected(name) or (file.group != Fs.group and file.links > 1)
+}
+
+fn live_access() -> List<(Int, Int)?> {
+  [-1, 0].map(x => if live_file(x) is some(name) { access_to(name) } else { none })
 }
 
 // Checks a change that would take the map from `game` to `wanted`. Returns whether it landed.
@@ -133,7 +144,7 @@ fn lands<E>(game: Game, wanted: Game, change: fn() fails E | io.Error) -> Bool {
   changed = [-1, 0].filter(x => game.map.printed(half(x)) != wanted.map.printed(half(x)))
   must_stop = changed.any(x => live_file(x) is some(name) and is_protected(name))
   may_stop = changed.any(x => {
-    region_files().any(name => name.starts_with("region.{x}.") and is_protected(name))
+    region_files().any(name => name.starts_with("region.{x}.") and is_out_of_reach(name))
   })
 
   change() catch io.Error { reason: :denied, .. } {
@@ -172,31 +183,51 @@ fn back_up(number: Int) {
   }
 }
 
+fn try_tidying() {
+  may_stop = live_access()
+    .any(access => access is some((mode, group)) and (mode == 0o444 or group != Fs.group))
+  _ = tidy.tidy("map", min_waste: 1) catch _ {
+    expect may_stop
+    return
+  }
+}
+
+fn chosen_file(choice: u8) -> Text? {
+  names = region_files()
+  if names.is_empty() { none } else { names[Int(choice) % names.size] }
+}
+
 fn play(steps: [Step]) {
+  become_player()
   catalog.create("map")
   var game = Game {}
-  draw(edit game, :block('.', row))
+  for tile in "#.".bytes { draw(edit game, :block(tile, row)) }  // So both regions have waste.
   for number, step in steps {
+    access = live_access()
     match step {
       :paint(ink, from, to) => draw(edit game, :line(ink.tile, [at(from, 0), at(to, 0)]))
       :erase_half(is_west) => draw(edit game, :block(' ', half(if is_west { -1 } else { 0 })))
       :travel(direction) => travel(edit game, direction)
-      :tidy => _ = tidy.tidy("map", min_waste: 1) catch io.Error { reason: :denied, .. } {
-        continue
-      }
+      :tidy => try_tidying()
       :back_up => back_up(number)
-      :protect(choice) => {
-        names = region_files()
-        if names.is_empty() { continue }
-        file_details.chmod("map/{names[Int(choice) % names.size]}", 0o444)
+      :protect(choice) => if chosen_file(choice) is some(name) {
+        file_details.chmod("map/{name}", 0o444)
       }
+      :share(choice, mode) => if chosen_file(choice) is some(name) { share(name, 0o600 + mode) }
+    }
+
+    for x, now in live_access() {
+      expect step is :protect(_) | :share(_, _)
+        or access[x] is none
+        or now is none
+        or now == access[x]
     }
 
     expect printed(row) == game.map.printed(row)
   }
 }
 
-test "no cell of a protected region changes, and any stroke that lands can be undone at once" (
+test "protected cells and each region's access stay, and a stroke that lands can be undone" (
   steps: Steps,
 ) {
   play(steps)
@@ -204,4 +235,8 @@ test "no cell of a protected region changes, and any stroke that lands can be un
 
 test "an eraser doesn't land if a protected leftover would stop its undo" {
   play([:back_up, :paint(:wall, 0, 0), :protect(1), :erase_half(false)])
+}
+
+test "an eraser doesn't land if its undo would need a copy that can't keep the group" {
+  play([:share(1, 0o60), :back_up, :erase_half(false)])
 }
