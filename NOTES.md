@@ -82,13 +82,19 @@
   `tidy --regions 0` removes the new files. What was added to an existing file stays until that
   region is painted, or there's room to tidy it.
 - Tidying keeps each region's mode and group, and its owner too if root does the tidying. It stops
-  at a region that's write-protected. A newly painted region gets the permissions of any new file.
-- A stroke's copy of a linked region keeps its permissions in the same way, and its waste too.
+  with 3 at a region that's write-protected, or whose permissions or group a copy couldn't keep,
+  even if the group has no special rights. A set-ID or sticky bit isn't kept.
+- A newly painted region gets the permissions of any new file, unless its leftover is still there.
+  So does one that an undo brings back.
+- A stroke's copy of a linked region keeps its permissions in the same way, and its waste too. If
+  it can't, the stroke, undo or redo exits with 3. The runtime may first warn that a saved file has
+  fewer permissions, but that's just the empty copy, which is removed.
 - A leftover that's a symbolic link stops only a change that would write to it, and tidying removes
   it. A stroke's file may be a link, but tidying may remove its target with a forgotten stroke.
 - A line, block or room that's too large is refused as such, even if a file is a link or damaged.
-- A stroke, undo or redo that blanks a whole region is also stopped by a leftover `region.X.Y.0`
-  that couldn't be written, since putting the region back would need it. Tidying removes that file.
+- A stroke, undo or redo that blanks a whole region is also stopped by a `region.X.Y.0` that
+  couldn't be written or, if it's linked, copied, since putting the region back would need it. If
+  that file is just a leftover, tidying removes it.
 - A damaged region fails the commands that read it, and tidying stops when it gets there. Other
   regions can still be shown and painted. A report names just the first lost ground that was met.
 - A lost patch that's given up counts as 1 changed patch, and a lost region as 256. A blank room,

@@ -130,7 +130,8 @@ every stroke, `undo`, `redo`, `forget` and tidying names it, changes nothing and
 does any other command that has to read it. Put a copy of the file in the link's place to go on.
 
 To keep a region as it is, write-protect its file. Any stroke, undo or redo that would change a cell
-there is then denied, and exits with 3.
+there is then denied, and exits with 3. Tidying stops at such a region too, and at one whose mode and
+group you couldn't give to its copy.
 
 On a map of 6.4 billion painted cells, a small stroke took 10 ms and a screenful took 5 ms. Tidying
 all of it took 16 s. The largest block takes 6 s and 190 MB of memory, and its file takes 25 MB.
@@ -195,8 +196,9 @@ and what a crash leaves on the disk.
 - Regions are copied and committed from the most wasteful down, and none is passed over for a less
   wasteful one. Waste is a file's size less its live patches and directory. That the size is taken
   from the right file is only tested.
-- Only tidying removes region files, and never one that the committed catalog names. After a failed
-  commit, a command writes and removes no more.
+- Only tidying removes region files, and never one that the committed catalog names, except that a
+  command may take back a copy that it has just created. After a failed commit, a command writes and
+  removes no more.
 - Tidying never removes the file of a stroke that the history keeps.
 
 **Reading**
@@ -224,7 +226,8 @@ and what a crash leaves on the disk.
   of forgotten strokes.
 - That just the strokes that are too large are refused, with a room's wall and floor counted
   together, and that it's quick.
-- That erasing passes over unpainted regions, and that a region's copy keeps its permissions.
+- That erasing passes over unpainted regions, and that a region's copy keeps its permissions and
+  group, or isn't made.
 - That hard-linked copies of a map, catalogs included, keep every byte whatever is done to another.
 - That a symbolic link in place of the catalog or a region's file stops every change.
 - That no stroke, undo or redo changes a write-protected region, and that a stroke which lands can

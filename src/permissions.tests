@@ -7,6 +7,7 @@ import ./grid { Area, Point }
 import ./history { Direction, TooFew }
 import ./map_folder
 import ./model { Game, Ink }
+import ./region { CantKeepAccess }
 import ./store
 import ./stroke { Stroke }
 import ./tidy
@@ -87,10 +88,12 @@ test "a region isn't copied by someone who can't keep its group" {
   share("region.0.0.0", 0o660)
   before = copy Fs.files
   if each(true, false) {
-    expect tidy.tidy("map", min_waste: 1) fails _
+    expect tidy.tidy("map", min_waste: 1) fails CantKeepAccess { file: "map/region.0.0.0" }
   } else {
     back_up(0)
-    expect store.apply("map", :line('y', [at(1, 1)])) fails _
+    expect store.apply("map", :line('y', [at(1, 1)])) fails CantKeepAccess {
+      file: "map/region.0.0.0",
+    }
   }
 
   expect region_files() == ["region.0.0.0"] and access_to("region.0.0.0") == (0o660, 77)
@@ -140,15 +143,15 @@ fn live_access() -> List<(Int, Int)?> {
 }
 
 // Checks a change that would take the map from `game` to `wanted`. Returns whether it landed.
-fn lands<E>(game: Game, wanted: Game, change: fn() fails E | io.Error) -> Bool {
+fn lands<E: Shown>(game: Game, wanted: Game, change: fn() fails E) -> Bool {
   changed = [-1, 0].filter(x => game.map.printed(half(x)) != wanted.map.printed(half(x)))
   must_stop = changed.any(x => live_file(x) is some(name) and is_protected(name))
   may_stop = changed.any(x => {
     region_files().any(name => name.starts_with("region.{x}.") and is_out_of_reach(name))
   })
 
-  change() catch io.Error { reason: :denied, .. } {
-    expect may_stop
+  change() catch e {
+    expect may_stop and "{e}".contains("access is denied")
     return false
   }
 
@@ -186,8 +189,8 @@ fn back_up(number: Int) {
 fn try_tidying() {
   may_stop = live_access()
     .any(access => access is some((mode, group)) and (mode == 0o444 or group != Fs.group))
-  _ = tidy.tidy("map", min_waste: 1) catch _ {
-    expect may_stop
+  _ = tidy.tidy("map", min_waste: 1) catch e {
+    expect may_stop and "{e}".contains("access is denied")
     return
   }
 }

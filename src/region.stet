@@ -41,6 +41,15 @@ pub Damaged is Shown {
   }
 }
 
+pub data CantKeepAccess { file: Text }
+
+pub CantKeepAccess is Shown {
+  fn text(self) -> LogLine {
+    denial = io.Error { path: @file, reason: :denied }
+    "{denial}; a copy couldn't keep its mode and group, so it's left as it is"
+  }
+}
+
 // One file of a region, as a head describes it. A file that's yet to be written has no head, and
 // nothing in it is live.
 pub type Region {
@@ -288,6 +297,13 @@ pub fn Region.stage(take self, changes: Map<Slot, Patch>) -> Head? {
   claim before Region.copy_file(_, original) { (old self).is_named(original.name) }
   claim never uses io.File.add except [Region.copy_file]
 
+  // It removes only a file that it has just created.
+  claim before io.Folder.remove(from, removed, _) {
+    any io.Folder.create_new(folder, created, _, _, _) returned _ {
+      identical(folder, from) and created == removed
+    }
+  }
+
   // It never changes a file that has a second name, which may be a backup's.
   claim before io.File.write_at(file, _, _) { has_one_name(file) }
   claim before io.File.resize(file, _) { has_one_name(file) }
@@ -353,6 +369,7 @@ pub fn Region.stage(take self, changes: Map<Slot, Patch>) -> Head? {
     files.read,
     io.Folder.create_new,
     io.Folder.open_to_write,
+    io.Folder.remove,
     io.File.add,
     io.File.resize,
     io.File.write_at,
@@ -366,14 +383,13 @@ pub fn Region.stage(take self, changes: Map<Slot, Patch>) -> Head? {
     return none
   }
 
-  // A tidied copy gets the mode and the owner of the file that it will replace.
-  if @head is none and @generation > 0 {
-    replaced = file_name(@id, @generation - 1)
-    _ = @folder.create_new(file_name(@id, @generation), replacing: replaced)
+  var space = @vacant_space()
+  var file = if @head is none and @generation > 0 {
+    @start_copy(of: @generation - 1, generation: @generation)  // It's being tidied.
+  } else {
+    @folder.open_to_write(file_name(@id, @generation), create: @file is none)
   }
 
-  var space = @vacant_space()
-  var file = @folder.open_to_write(file_name(@id, @generation), create: @file is none)
   var generation = @generation
   if file_details.metadata_of(file).links > 1 { (file, generation) = @copy_file(file) }
 
@@ -415,10 +431,17 @@ pub fn Region.stage(take self, changes: Map<Slot, Patch>) -> Head? {
 fn Region.fail_if_unerasable(self) {
   fail_if_protected(@folder, @id, @generation)
   if @generation > 0 { fail_if_protected(@folder, @id, 0) }
+
+  // If that one has a second name, the undo will have to copy it, so try an empty copy now.
+  if file_details.metadata_in(@folder, file_name(@id, 0)) is some(first) and first.links > 1 {
+    trial = @unused_generation()
+    @create_like(0, trial)
+    @folder.remove(file_name(@id, trial), durable: false)
+  }
 }
 
-// Copies the live part of the region's file to the first later generation that has no file, with
-// the same permissions. The bytes aren't unpacked, so a damaged patch doesn't stop it.
+// Copies the live part of the region's file to a later generation, with the same permissions. The
+// bytes aren't unpacked, so a damaged patch doesn't stop it.
 fn Region.copy_file(self, original: io.File) -> (io.File, Size) {
   // The copy starts with every live patch and the directory, each in its old place.
   claim io.File.add.calls.size <= 1
@@ -437,13 +460,41 @@ fn Region.copy_file(self, original: io.File) -> (io.File, Size) {
   claim before io.Folder.open_to_write(_, _, create, _, durable) { create and durable }
 
   live = original.read_exact(0, @vacant_space().end) else fail lost_region(original, @id)
-  var generation: Size = @generation + 1
-  while @folder.exists(file_name(@id, generation)) { generation += 1 }
-
-  _ = @folder.create_new(file_name(@id, generation), replacing: file_name(@id, @generation))
-  file = @folder.open_to_write(file_name(@id, generation))
+  generation = @unused_generation()
+  file = @start_copy(of: @generation, generation: generation)
   file.add(live)
   (file, generation)
+}
+
+// The first later generation that has no file.
+fn Region.unused_generation(self) -> Size {
+  claim if succeeds { result > @generation }
+
+  var generation: Size = @generation + 1
+  while @folder.exists(file_name(@id, generation)) { generation += 1 }
+  generation
+}
+
+// Creates the file that will replace an earlier generation's, and opens it. The copy of a
+// write-protected file can't be opened, and it's the original that the user needs to hear about.
+fn Region.start_copy(self, of: Size, generation: Size) -> io.File {
+  @create_like(of, generation)
+  @folder.open_to_write(file_name(@id, generation)) catch io.Error { reason: :denied, .. } {
+    @folder.remove(file_name(@id, generation), durable: false)
+    fail @folder.error(file_name(@id, of), :denied)
+  }
+}
+
+// Creates an empty file with the permissions and group of another generation's, and with its owner
+// too if this is root. Someone outside that group can't, and then no file is left.
+fn Region.create_like(self, original: Size, generation: Size) {
+  (from, to) = (file_name(@id, original), file_name(@id, generation))
+  made = file_details.metadata_of(@folder.create_new(to, replacing: from))
+  wanted = file_details.metadata_in(@folder, from) else fail @folder.error(from, :missing)
+  if made.group == wanted.group and (made.mode & 0o777) == (wanted.mode & 0o777) { return }
+
+  @folder.remove(to, durable: false)
+  fail CantKeepAccess { file: @folder.name_of(from) }
 }
 
 spec fn is_copy(name: Str) -> Bool {

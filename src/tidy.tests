@@ -215,8 +215,8 @@ test "a private region is still private after it's tidied" {
 test "tidying stops at a region that's write-protected" {
   paint_regions([10, 20])
   file_details.chmod("map/region.0.0.0", 0o444)
-  expect tidy("map", min_waste: 1) fails io.Error { reason: :denied, .. }
-  expect tidied_columns() == [1]
+  expect tidy("map", min_waste: 1) fails io.Error { path: "map/region.0.0.0", reason: :denied, .. }
+  expect tidied_columns() == [1] and not io.exists("map/region.0.0.1")
 }
 
 // Who may use a file. Its owner can always read and write it.
