@@ -114,7 +114,7 @@ test "a session's end tidies from 4,096 wasted bytes, and tidy from one" with sc
 
     expect output("play") == "tidied region 1,0, which wasted 4096 bytes\n"
     expect output("tidy").lines()
-      == ["tidied region 0,0, which wasted 4095 bytes", "tidied region 2,0, which wasted 1 bytes"]
+      == ["tidied region 0,0, which wasted 4095 bytes", "tidied region 2,0, which wasted 1 byte"]
   })
 }
 
