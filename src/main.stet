@@ -225,7 +225,8 @@ fn show_tidying(report: tidy.Report) {
   }
 
   for usage in report.tidied {
-    say("tidied region {usage.id.x},{usage.id.y}, which wasted {usage.wasted_bytes} bytes")
+    unit = if usage.wasted_bytes == 1 { "byte" } else { "bytes" }  // `with_noun` would add commas.
+    say("tidied region {usage.id.x},{usage.id.y}, which wasted {usage.wasted_bytes} {unit}")
   }
 }
 
