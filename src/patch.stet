@@ -3,6 +3,7 @@ import ./grid { Area, Offset, Point, Span, patch_side }
 import ./tiles { Tile, blank }
 
 const cell_count = patch_side * patch_side
+const blank_cells: List<Tile> = List.filled(cell_count, blank)
 
 // The cells are in rows, from the top.
 pub type Patch { cells: List<Tile> } where cells.size == cell_count
@@ -14,7 +15,11 @@ pub const no_cells: Mask = [0; patch_side]
 
 pub fn Patch.blank() -> Patch { Patch { cells: List.filled(cell_count, blank) } }
 
-pub fn Patch.is_blank(self) -> Bool { @cells.all(tile => tile == blank) }
+pub fn Patch.is_blank(self) -> Bool {
+  claim result == @has_no_paint()
+
+  @cells == blank_cells  // This is much quicker than going a cell at a time.
+}
 
 pub fn Patch.tile_at(self, x: Offset, y: Offset) -> Tile { @cells[y * patch_side + x] }
 
