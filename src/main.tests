@@ -301,6 +301,11 @@ test "one painted cell stops a block from giving ground up, and blank cells don'
       "#####",
       "no change",
     ]
+
+    forgetting = run_command("map play", input: "paint a 1,1\npaint b 2,1\nundo 2\nforget 1\n")
+    expect forgetting.exit_code == 1 and forgetting.stderr.contains("can't forget just some")
+    expect forgetting.stdout.lines().map(line => line.trim_suffix(": 1 patch in 1 region"))
+      == ["stroke 6", "stroke 7", "undid stroke 7", "undid stroke 6"]
   })
 }
 

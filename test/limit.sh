@@ -17,6 +17,12 @@ expect_too_large() {
 "$PROGRAM" map new
 expect_equal "$("$PROGRAM" map paint x 0,3 2097151,3)" 'stroke 1: 65,536 patches in 4,096 regions'
 
+# On a map that large, a one-cell stroke takes under 50 ms of processor time.
+cp -a map wide
+seq 20 | awk '{ print "paint " $1 % 10 " 0,0" }' > script
+(ulimit -t 1; exec "$PROGRAM" wide play) < script > played
+expect_equal "$(grep -c ': 1 patch in 1 region' played)" 20
+
 low=-9223372036854775808
 high=9223372036854775807
 back_and_forth=$(seq 0 9999 | awk '{ print $1 % 2 * 2097151 "," $1 % 511 }')
