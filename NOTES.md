@@ -1,11 +1,6 @@
 # Notes
 
 ## Open questions about the spec
-- **What should `forget N` do if it would drop some of the undone strokes, but not all?** A later
-  one could then be redone without the one before it, which would break rules 11 and 13. So that's
-  refused, with exit code 1. It can forget any of the strokes that stand, or the whole history. The
-  alternative is to forget the later undone strokes too, but that's more than was asked for, and
-  can't be taken back.
 - **Is the paint that `show` still prints from a file that's cut short "readable"?** I took it as
   lost, like the rest of that region, since that's what the report of damage says. So a block over
   the whole region gives it up, and can't be undone. No stroke can build on such a file, so refusing
@@ -56,7 +51,7 @@
 - A fill over more than 4,096 regions is refused even if its ground already has the tile. A smaller
   one prints `no change`.
 - A fill of open ground is refused, and changes nothing. If it's too large too, it may get either
-  refusal.
+  refusal. Settled by the owner: `fill blank` on open ground prints `no change`.
 - A line has the same cells whichever end it's drawn from. A fill doesn't go diagonally, so a
   slanted line holds it.
 - `show` prints a space for each blank cell, even at the end of a row.
@@ -86,14 +81,14 @@
   even if the group has no special rights. A set-ID or sticky bit isn't kept.
 - A newly painted region gets the permissions of any new file, unless its leftover is still there.
   So does one that an undo brings back.
-- A stroke's copy of a linked region keeps its permissions in the same way, and its waste too. If
-  it can't, the stroke, undo or redo exits with 3. The runtime may first warn that a saved file has
-  fewer permissions, but that's just the empty copy, which is removed.
+- A stroke's copy of a hard-linked region keeps its permissions in the same way, and its waste too.
+  If it can't, the stroke, undo or redo exits with 3. The runtime may first warn that a saved file
+  has fewer permissions, but that's just the empty copy, which is removed.
 - A leftover that's a symbolic link stops only a change that would write to it, and tidying removes
   it. A stroke's file may be a link, but tidying may remove its target with a forgotten stroke.
 - A line, block or room that's too large is refused as such, even if a file is a link or damaged.
 - A stroke, undo or redo that blanks a whole region is also stopped by a `region.X.Y.0` that
-  couldn't be written or, if it's linked, copied, since putting the region back would need it. If
+  couldn't be written or, if hard-linked, copied, since putting the region back would need it. If
   that file is just a leftover, tidying removes it.
 - A damaged region fails the commands that read it, and tidying stops when it gets there. Other
   regions can still be shown and painted. A report names just the first lost ground that was met.
@@ -114,6 +109,8 @@
   take no number, and `info` still counts undone and forgotten strokes.
 - A count for `undo`, `redo` or `forget` is any number of digits, with no sign. One that's too large
   is refused, and isn't mistyped.
+- Settled by the owner: `forget` refuses, with exit code 1, to drop just some of the undone strokes.
+  A later one could then be redone without the one before it, which would break rules 11 and 13.
 - The line for a forgotten stroke ends with `(undone)` if its line in `history` did.
 - `forget` works while ground is lost, but its space comes back only once tidying can run again.
 - An undo or redo exits with 3 if any patch that its strokes changed is lost, even if they cancel

@@ -127,15 +127,17 @@ map that it began on, and a session's next command uses the restored one.
 
 MAP may be a symbolic link, but the catalog and the regions' files may not. While one of them is,
 every stroke, `undo`, `redo`, `forget` and tidying names it, changes nothing and exits with 3. So
-does any other command that has to read it. Put a copy of the file in the link's place to go on.
+does any other command that has to read it. Put a copy of the file in the link's place to go on. A
+symbolic link *to* one of these files can't be seen from here, so never make a backup of such links.
 
 To keep a region as it is, write-protect its file. Any stroke, undo or redo that would change a cell
-there is then denied, and exits with 3. Tidying stops at such a region too, and at one whose mode and
-group you couldn't give to its copy.
+there is then denied, and exits with 3. Tidying stops at such a region too, and at one whose mode
+and group you couldn't give to its copy.
 
-On a map of 6.4 billion painted cells, a small stroke took 10 ms and a screenful took 5 ms. Tidying
-all of it took 16 s. The largest block takes 6 s and 190 MB of memory, and its file takes 25 MB.
-Undoing it takes 4 s and 3 MB.
+On a map of 6.4 billion painted cells, a screenful took 5 ms. A small stroke takes 10 ms on a map of
+4,096 regions and 40 ms on one of 25,000, since it looks the folder over for symbolic links. Tidying
+25,000 full regions took 16 s. The largest block takes 6 s and 190 MB of memory, and its file takes
+25 MB. Undoing it takes 4 s and 3 MB.
 
 ## What's proved
 
@@ -145,8 +147,8 @@ for all of the rules below: that what you type is passed on as you typed it, tha
 and what a crash leaves on the disk.
 
 **Saving**
-- A command opens one folder, once, and makes, changes and removes files only through that handle.
-  That the handle stays with its map when a backup takes the name is only tested.
+- Each command, or line of a session, opens one folder, once, and writes and removes files only
+  through that handle. That it stays with its map when a backup takes the name is only tested.
 - Regions and the catalog are written only while the folder's lock is held. A stroke takes that lock
   once, reads the catalog under it, and still has it at its commit.
 - No write touches a byte of the committed directory or its patches. No two regions share a file.
