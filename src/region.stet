@@ -392,6 +392,7 @@ pub fn Region.stage(take self, changes: Map<Slot, Patch>) -> Head? {
 
   var generation = @generation
   if file_details.metadata_of(file).links > 1 { (file, generation) = @copy_file(file) }
+  prove file.name == @folder.name_of(file_name(@id, generation))
 
   // If an earlier run's sync failed, the blocks that it added may lose whatever is written to them
   // until they've been cut off.
@@ -399,6 +400,7 @@ pub fn Region.stage(take self, changes: Map<Slot, Patch>) -> Head? {
 
   for slot, patch in changes {
     invariant @is_protected_by(space) and protects_all_writes(space)
+    invariant every io.File.write_at(written, _, _) returned _ { written.name == file.name }
 
     // An unchanged slot keeps its entry, and a changed one has none until its patch is written.
     invariant every other: Slot {
@@ -456,6 +458,8 @@ fn Region.copy_file(self, original: io.File) -> (io.File, Size) {
     }
   }
 
+  claim if succeeds { result.0.name == @folder.name_of(file_name(@id, result.1)) }
+
   // Its name is synced, as it is for any new file.
   claim before io.Folder.open_to_write(_, _, create, _, durable) { create and durable }
 
@@ -478,6 +482,8 @@ fn Region.unused_generation(self) -> Size {
 // Creates the file that will replace an earlier generation's, and opens it. The copy of a
 // write-protected file can't be opened, and it's the original that the user needs to hear about.
 fn Region.start_copy(self, of: Size, generation: Size) -> io.File {
+  claim if succeeds { result.name == @folder.name_of(file_name(@id, generation)) }
+
   @create_like(of, generation)
   @folder.open_to_write(file_name(@id, generation)) catch io.Error { reason: :denied, .. } {
     @folder.remove(file_name(@id, generation), durable: false)
