@@ -5,6 +5,7 @@ import system { FakeDisk }
 import ./catalog
 import ./forget
 import ./grid { Area, Point }
+import ./helpers { at, link_copy, printed, snapshot }
 import ./history { CantForget, Direction, TooFew }
 import ./model { Game, Ink }
 import ./region
@@ -14,19 +15,6 @@ import ./tidy
 import ./undo
 
 with Fs, Disk, FileInfo, FileControl = FakeDisk.new()
-
-fn at(x: Int, y: Int) -> Point { Point { x, y } }
-
-fn link_copy(from: Path, to: Path) {
-  io.make_folders(to)
-  for name in io.list_names(from) { file_details.make_hard_link("{from}/{name}", "{to}/{name}") }
-}
-
-fn printed(folder: Path, area: Area) -> Text {
-  var output = List<u8>()
-  store.picture_of(folder, area).print(piece => output.extend(piece))
-  output.utf8_lossy()
-}
 
 test "painting a map leaves its hard-linked backup as it was" {
   room = Area.between(at(0, 0), at(9, 4))
@@ -68,10 +56,6 @@ fn Step.stroke(self) -> Stroke? {
 
 fn map_folder(number: Int) -> Path { system.any_path("map{number}") }
 
-fn files_in(folder: Path) -> List<(Text, List<u8>)> {
-  io.list_names(folder).map(name => (name, io.read("{folder}/{name}")))
-}
-
 test "whatever is done to one map, its linked copies keep every byte" (steps: Steps) {
   floor = Stroke.block('.', row)
   var maps: List<Game> = [Game {}]
@@ -81,7 +65,7 @@ test "whatever is done to one map, its linked copies keep every byte" (steps: St
 
   for (choice, step) in [(u8(0), Step.back_up)] + steps {
     chosen = Int(choice) % maps.size
-    before = List.filled_by(maps.size, n => files_in(map_folder(n)))
+    before = List.filled_by(maps.size, n => snapshot(map_folder(n)))
     if step.stroke() is some(stroke) {
       expect maps[chosen].apply(stroke)
       _ = store.apply(map_folder(chosen), stroke)
@@ -99,7 +83,7 @@ test "whatever is done to one map, its linked copies keep every byte" (steps: St
       maps.push(maps[chosen])
     }
 
-    for n, files in before { expect n == chosen or files_in(map_folder(n)) == files }
+    for n, files in before { expect n == chosen or snapshot(map_folder(n)) == files }
     for n, plain in maps { expect printed(map_folder(n), row) == plain.map.printed(row) }
   }
 }
@@ -128,16 +112,16 @@ test "a linked region that's write-protected can't be painted" {
   link_two_patches()
   file_details.chmod("a/region.0.0.0", 0o444)
   expect store.apply("a", :line('x', [at(0, 0)])) fails io.Error { reason: :denied, .. }
-  expect files_in("a") == files_in("b")
+  expect snapshot("a") == snapshot("b")
 }
 
 test "the copy passes over a leftover that's in its way, which may be linked too" {
   link_two_patches()
   io.save("b/region.0.0.1", "left over")
   file_details.make_hard_link("b/region.0.0.1", "a/region.0.0.1")
-  backup = files_in("b")
+  backup = snapshot("b")
   expect store.apply("a", :line('x', [at(30, 0)])) == :landed(2, 1, 1)
-  expect printed("a", Area.between(at(30, 0), at(32, 0))) == "x##\n" and files_in("b") == backup
+  expect printed("a", Area.between(at(30, 0), at(32, 0))) == "x##\n" and snapshot("b") == backup
 }
 
 test "a damaged patch doesn't stop a stroke beside it, and is still damaged in the copy" {

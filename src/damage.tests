@@ -4,10 +4,9 @@ import server/scenarios {
   check_all_or_nothing, main_host, read_file_bytes, remove_file, run_command, write_file,
 }
 import ./grid { Area, Point }
+import ./helpers { at }
 import ./main
 import ./model { Model }
-
-fn at(x: Int, y: Int) -> Point { Point { x, y } }
 
 fn corners(area: Area) -> Text {
   "{area.columns.first},{area.rows.first} {area.columns.last},{area.rows.last}"

@@ -1,8 +1,7 @@
 import ./grid { Point }
+import ./helpers { at }
 import ./model { Sketch }
 import ./stroke { Stroke }
-
-fn at(x: Int, y: Int) -> Point { Point { x, y } }
 
 fn check_against_model(stroke: Stroke) {
   expect Set.of(stroke.footprint().regions.map(id => (id.x, id.y))) == model.painted_regions(stroke)

@@ -5,6 +5,7 @@ import ./catalog
 import ./flood { NotEnclosed }
 import ./forget
 import ./grid { Point }
+import ./helpers { printed }
 import ./history { CantForget, Direction, Entry, TooFew }
 import ./model { Game, Sketch, Sketches, sketched_area }
 import ./store
@@ -61,9 +62,7 @@ fn forget_oldest(edit game: Game, count: Few) {
 }
 
 fn expect_cells(game: Game) {
-  var output = List<u8>()
-  store.picture_of("map", sketched_area).print(piece => output.extend(piece))
-  expect output.utf8_lossy() == game.map.printed(sketched_area)
+  expect printed("map", sketched_area) == game.map.printed(sketched_area)
 }
 
 fn expect_history(game: Game) {

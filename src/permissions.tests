@@ -4,6 +4,7 @@ import io
 import system { FakeDisk }
 import ./catalog
 import ./grid { Area, Point }
+import ./helpers { at, link_copy, printed }
 import ./history { Direction, TooFew }
 import ./map_folder
 import ./model { Game, Ink }
@@ -14,14 +15,6 @@ import ./tidy
 import ./undo
 
 with Fs, Disk, FileInfo, FileControl = FakeDisk.new()
-
-fn at(x: Int, y: Int) -> Point { Point { x, y } }
-
-fn printed(area: Area) -> Text {
-  var output = List<u8>()
-  store.picture_of("map", area).print(piece => output.extend(piece))
-  output.utf8_lossy()
-}
 
 const room = Area.between(Point { x: 0, y: 0 }, Point { x: 4, y: 2 })
 
@@ -48,7 +41,7 @@ test "a write-protected room can't be painted, erased or undone" {
   }
 
   _ = tidy.tidy("map", min_waste: 1)
-  expect Fs.files == before and printed(room) == "#####\n#...#\n#####\n"
+  expect Fs.files == before and printed("map", room) == "#####\n#...#\n#####\n"
 }
 
 test "lost ground in a write-protected file isn't given up" {
@@ -90,7 +83,7 @@ test "a region isn't copied by someone who can't keep its group" {
   if each(true, false) {
     expect tidy.tidy("map", min_waste: 1) fails CantKeepAccess { file: "map/region.0.0.0" }
   } else {
-    back_up(0)
+    link_copy("map", "backup")
     expect store.apply("map", :line('y', [at(1, 1)])) fails CantKeepAccess {
       file: "map/region.0.0.0",
     }
@@ -165,7 +158,7 @@ fn draw(edit game: Game, stroke: Stroke) {
   if not lands(game, wanted, () => { _ = store.apply("map", stroke) }) { return }
   if wanted.strokes > game.strokes {
     _ = undo.travel("map", :undo, 1)
-    expect printed(row) == game.map.printed(row)
+    expect printed("map", row) == game.map.printed(row)
     _ = undo.travel("map", :redo, 1)
   }
 
@@ -177,13 +170,6 @@ fn travel(edit game: Game, direction: Direction) {
   past = if direction is :undo { wanted.undo() } else { wanted.redo() }
   if past is none { return }
   if lands(game, wanted, () => { _ = undo.travel("map", direction, 1) }) { game = wanted }
-}
-
-fn back_up(number: Int) {
-  io.make_folders("backup{number}")
-  for name in io.list_names("map") {
-    file_details.make_hard_link("map/{name}", "backup{number}/{name}")
-  }
 }
 
 fn try_tidying() {
@@ -212,7 +198,7 @@ fn play(steps: [Step]) {
       :erase_half(is_west) => draw(edit game, :block(' ', half(if is_west { -1 } else { 0 })))
       :travel(direction) => travel(edit game, direction)
       :tidy => try_tidying()
-      :back_up => back_up(number)
+      :back_up => link_copy("map", "backup{number}")
       :protect(choice) => if chosen_file(choice) is some(name) {
         file_details.chmod("map/{name}", 0o444)
       }
@@ -226,7 +212,7 @@ fn play(steps: [Step]) {
         or now == access[x]
     }
 
-    expect printed(row) == game.map.printed(row)
+    expect printed("map", row) == game.map.printed(row)
   }
 }
 

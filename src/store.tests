@@ -2,17 +2,10 @@ import io
 import system { FakeDisk }
 import ./flood { NotEnclosed }
 import ./grid { Point }
+import ./helpers { at, printed }
 import ./model { Model, Sketches, Spot, reach, sketched_area }
 
 with Fs, Disk, FileInfo, FileControl = FakeDisk.new()
-
-fn at(x: Int, y: Int) -> Point { Point { x, y } }
-
-fn printed(area: Area) -> Text {
-  var output = List<u8>()
-  picture_of("map", area).print(piece => output.extend(piece))
-  output.utf8_lossy()
-}
 
 test "any area of the saved map prints as a plain map's does" (
   sketches: Sketches,
@@ -30,7 +23,9 @@ test "any area of the saved map prints as a plain map's does" (
     }
   }
 
-  for area in [sketched_area, model.area(a, b)] { expect printed(area) == plain.printed(area) }
+  for area in [sketched_area, model.area(a, b)] {
+    expect printed("map", area) == plain.printed(area)
+  }
 }
 
 // Checks that on a full sketched area, `stroke` erases what the much smaller `like` does on a plain
@@ -43,7 +38,7 @@ fn check_erasing(stroke: Stroke, like: Stroke) {
   catalog.create("map")
   _ = apply("map", ground)
   _ = apply("map", stroke)
-  expect printed(sketched_area) == plain.printed(sketched_area)
+  expect printed("map", sketched_area) == plain.printed(sketched_area)
 }
 
 fn just_outside(point: Point) -> Point {
@@ -102,7 +97,7 @@ test "the furthest corners of the map are saved and printed" {
   area = Area.between(at(x, y), at(x + 2, y + 2))
   catalog.create("map")
   expect apply("map", :room('#', '.', area)) == :landed(1, 1, 1)
-  expect printed(area) == "###\n#.#\n###\n"
+  expect printed("map", area) == "###\n#.#\n###\n"
 }
 
 test "a power cut is safe after a run that was killed between its rename and its sync" {
@@ -121,7 +116,7 @@ test "a power cut is safe after a run that was killed between its rename and its
   Disk.power_loss_after = each(0..12)
   _ = apply("map", :line('3', ends)) catch _ {}
   Disk.restart(each(0..8))
-  expect printed(area) is "11\n" | "22\n" | "33\n"
+  expect printed("map", area) is "11\n" | "22\n" | "33\n"
 }
 
 test "a stroke that's tried again after a failed sync survives a power cut" {
@@ -135,5 +130,5 @@ test "a stroke that's tried again after a failed sync survives a power cut" {
   expect apply("map", :block('.', area)) == :landed(2, 256, 1)
 
   Disk.restart(0)
-  expect printed(area).count(".") == 512 * 512
+  expect printed("map", area).count(".") == 512 * 512
 }

@@ -1,6 +1,7 @@
 import random
 import ./flood { NotEnclosed }
 import ./footprint { TooLarge }
+import ./helpers { at }
 import ./model { Model, Sketches }
 
 // A map in memory.
@@ -30,8 +31,6 @@ fn Sheet.as_model(self) -> Model {
 
   model
 }
-
-fn at(x: Int, y: Int) -> Point { Point { x, y } }
 
 fn check_against_model(strokes: [Stroke]) {
   var sheet = Sheet {}, model = Model {}

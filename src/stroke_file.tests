@@ -1,14 +1,8 @@
 import file_details
-import system { FakeDisk }
+import ./helpers { disk_with_folder }
 import ./map_folder
 
 const id = RegionId { x: -2, y: 3 }
-
-fn disk_with_folder() -> FakeDisk {
-  var disk = FakeDisk.new()
-  disk.files["map/catalog"] = []
-  disk
-}
 
 with Fs, Disk, FileInfo, FileControl = disk_with_folder()
 

@@ -2,16 +2,11 @@ import file_details
 import io
 import system { FakeDisk }
 import ./grid { Area, Point }
+import ./helpers { printed }
 import ./model { Near, Sketches, sketched_area }
 import ./store
 
 with Fs, Disk, FileInfo, FileControl = FakeDisk.new()
-
-fn printed(area: Area = sketched_area) -> List<u8> {
-  var output = List<u8>()
-  store.picture_of("map", area).print(piece => output.extend(piece))
-  output
-}
 
 fn usages() -> List<Usage> {
   folder = map_folder.open("map")
@@ -30,9 +25,9 @@ test "tidying changes no cell, and leaves no waste" (first: Sketches, second: Sk
       if sketch is not :fill(_, _) { _ = store.apply("map", sketch.stroke()) }
     }
 
-    (cells, waste) = (printed(), usages().map(usage => usage.wasted_bytes))
+    (cells, waste) = (printed("map", sketched_area), usages().map(usage => usage.wasted_bytes))
     report = tidy("map", min_waste: 1)
-    expect printed() == cells
+    expect printed("map", sketched_area) == cells
     expect report.tidied.map(usage => usage.wasted_bytes)
       == waste.filter(bytes => bytes > 0).sorted().reversed()
     expect usages().all(usage => usage.wasted_bytes == 0)
@@ -47,7 +42,7 @@ test "more regions than there are commits are tidied in batches" {
 
   expect tidy("map", min_waste: 1).tidied.size == 67
   expect usages().all(usage => usage.wasted_bytes == 0) and Fs.files.size == 1 + 67 + 2
-  expect printed(Area.between(west, east)) == "{"b".repeat(67 * 512)}\n".bytes
+  expect printed("map", Area.between(west, east)) == "{"b".repeat(67 * 512)}\n"
 }
 
 fn add_waste(column: Int, size: Size) {

@@ -1,0 +1,41 @@
+// Helpers for tests that call the modules on a fake disk.
+import file_details
+import io
+import system { FakeDisk, FileKind }
+import ./grid { Area, Point }
+import ./store
+
+pub fn at(x: Int, y: Int) -> Point { Point { x, y } }
+
+// What `show` would print.
+pub fn printed(map: Path, area: Area) -> Text {
+  var output = List<u8>()
+  store.picture_of(map, area).print(piece => output.extend(piece))
+  output.utf8_lossy()
+}
+
+// Only a plain file has contents.
+pub data Item { name: Text, kind: FileKind, contents: List<u8>? }
+
+// All that's in a folder or below it.
+pub fn snapshot(folder: Path) -> List<Item> {
+  opened = io.Folder.open_to_read(folder)
+  opened.walk(enter: _ => true).map(entry => {
+    contents = if entry.stat.kind is :file { some(opened.read(entry.name)) } else { none }
+    Item { name: entry.name, kind: entry.stat.kind, contents }
+  })
+}
+
+// Does what `cp -al` does.
+pub fn link_copy(from: Path, to: Path) {
+  io.make_folders(to)
+  for name in io.list_names(from) { file_details.make_hard_link("{from}/{name}", "{to}/{name}") }
+  io.sync(to)
+}
+
+// For tests of one kind of file, which need a folder named "map" but never read its catalog.
+pub fn disk_with_folder() -> FakeDisk {
+  var disk = FakeDisk.new()
+  disk.files["map/catalog"] = []
+  disk
+}
