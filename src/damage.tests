@@ -1,26 +1,17 @@
 // Each way to lose ground, and the strokes that may or may not give it up.
-import io
-import server/scenarios {
-  check_all_or_nothing, main_host, read_file_bytes, remove_file, run_command, write_file,
-}
+import server/scenarios { check_all_or_nothing, main_host, remove_file, run_command, write_file }
 import ./grid { Area, Point }
 import ./helpers { at }
-import ./main
 import ./model { Model }
+import ./shell { bytes_of, files_in, flip, output, with_new_map }
 
 fn corners(area: Area) -> Text {
   "{area.columns.first},{area.rows.first} {area.columns.last},{area.rows.last}"
 }
 
-fn output(command: Str) -> Text {
-  result = run_command("map {command}")
-  expect result.stderr == "" and result.exit_code == 0
-  result.stdout
-}
-
 const gave_up = "gave up lost ground, and emptied the history\n"
 
-fn expect_report(command: Str, lost: Area) {
+fn expect_lost_ground(command: Str, lost: Area) {
   result = run_command("map {command}")
   expect result.exit_code == 3 and result.stdout == ""
   expect result.stderr.ends_with("; the lost ground is {corners(lost)}\n")
@@ -34,15 +25,14 @@ fn Site.cell(self, x: Int, y: Int) -> Point { at(@x * 512 + x, @y * 512 + y) }
 
 fn Site.file(self) -> Text { "map/region.{@x}.{@y}.0" }
 
-fn Site.saved(self) -> List<u8> { read_file_bytes(@file()) else panic("it has been painted") }
+fn Site.saved(self) -> List<u8> { bytes_of(@file()) }
 
 fn Site.view(self) -> Area { Area.between(@cell(-1, 0), @cell(63, 31)) }
 
 // Paints its first two patches, and a cell of the region to its west. The order leaves the
 // directory at the start of its file, and the second patch at the end.
 fn with_painted(site: Site, scene: fn(Model)) {
-  scenarios.run(main.main, autostart: false, () => {
-    _ = output("new")
+  with_new_map(() => {
     var plain = Model {}
     for (tile, from, to) in [
       ("a", site.cell(-1, 0), site.cell(31, 4)),
@@ -62,13 +52,12 @@ type Harm = removed | overwritten | cut_short | bad_directory | bad_patch
 // Returns the lost ground.
 fn Site.damage(self, harm: Harm) -> Area {
   saved = @saved()
-  last = saved.size - 1
   match harm {
     :removed => remove_file(@file())
     :overwritten => write_file(@file(), "junk")
-    :cut_short => write_file(@file(), saved[..last])
-    :bad_directory => write_file(@file(), concat([[saved[0] ^ 1], saved[1..]]))
-    :bad_patch => write_file(@file(), concat([saved[..last], [saved[last] ^ 1]]))
+    :cut_short => write_file(@file(), saved[..saved.size - 1])
+    :bad_directory => flip(@file(), 0)
+    :bad_patch => flip(@file(), -1)
   }
 
   if harm is :bad_patch { return Area.between(@cell(32, 0), @cell(63, 31)) }
@@ -109,7 +98,7 @@ test "a blank block gives up lost ground once it covers no other paint, and the 
     plain.cells.retain((cell, _) => not is_in(block, cell))
     others = before.cells.keys().filter(cell => is_in(block, cell) and not is_in(lost, cell))
     if not others.is_empty() {
-      expect_report("block blank {corners(block)}", lost)
+      expect_lost_ground("block blank {corners(block)}", lost)
       expect output("history").count("stroke") == 3
       _ = output("block blank {corners(part_west_of(lost, block))}")
     }
@@ -127,11 +116,6 @@ test "a blank block gives up lost ground once it covers no other paint, and the 
     for command in ["paint x {site.cell(40, 0)}", "info", "tidy", "play"] { _ = output(command) }
     expect output("show {corners(site.view())}") == plain.printed(site.view())
   })
-}
-
-fn all_files() -> List<(Text, List<u8>?)> {
-  names = main_host().run_function(() => io.list_names("map"))
-  names.map(name => (name, read_file_bytes("map/{name}")))
 }
 
 // Columns and rows at the edges of the site's paint, its patches and its region.
@@ -152,11 +136,11 @@ test "whatever is damaged, a block that erases readable paint can be undone, or 
     var block = Area.between(site.cell(columns[a.0], rows[a.1]), site.cell(columns[b.0], rows[b.1]))
     if is_wide { block = block.join(lost) }
     readable = plain.cells.keys().filter(cell => not is_in(lost, cell))
-    before = all_files()
+    before = files_in("map")
 
     result = run_command("map block blank {corners(block)}")
     if result.exit_code != 0 {
-      expect result.exit_code == 3 and all_files() == before
+      expect result.exit_code == 3 and files_in("map") == before
     } else if readable.any(cell => is_in(block, cell)) {
       expect output("undo") == "undid {result.stdout}"
     }
@@ -195,10 +179,10 @@ test "any other stroke that meets lost ground names it, and changes no cell" (
       "show {corners(lost)}",
       "tidy",
     ] {
-      expect_report(command, lost)
+      expect_lost_ground(command, lost)
     }
 
-    if harm is not :bad_patch { expect_report(each("info", "play"), lost) }
+    if harm is not :bad_patch { expect_lost_ground(each("info", "play"), lost) }
 
     write_file(site.file(), saved)
     expect output("show {corners(site.view())}") == plain.printed(site.view())
@@ -216,22 +200,20 @@ test "a block that meets a denied permission gives up nothing" with scenarios {
     expect result.exit_code == 3 and result.stderr == "campaign: \"{denied}\": access is denied\n"
 
     main_host().edit_disk(disk => { disk.denied = [] })
-    expect_report("info", lost)
+    expect_lost_ground("info", lost)
   })
 }
 
 test "each lost patch of a region is given up by itself, and the others stay" with scenarios {
-  scenarios.run(main.main, autostart: false, () => {
-    for command in ["new", "paint x 0,0", "paint y 32,0", "paint z 64,0", "tidy"] {
-      _ = output(command)
-    }
+  with_new_map(() => {
+    for command in ["paint x 0,0", "paint y 32,0", "paint z 64,0", "tidy"] { _ = output(command) }
 
-    saved = read_file_bytes("map/region.0.0.1") else panic("it was just tidied")
+    saved = bytes_of("map/region.0.0.1")
     write_file("map/region.0.0.1", saved.replace("x ", "? ").replace("z ", "? "))
     last = Area.between(at(64, 0), at(95, 31))
-    expect_report("block blank 0,0 64,31", last)
+    expect_lost_ground("block blank 0,0 64,31", last)
     expect output("block blank 0,0 31,31") == "stroke 4: 1 patch in 1 region\n{gave_up}"
-    expect_report("tidy", last)
+    expect_lost_ground("tidy", last)
     expect output("block blank {corners(last)}") == "stroke 5: 1 patch in 1 region\n{gave_up}"
     expect output("show 0,0 64,0") == "{" ".repeat(32)}y{" ".repeat(32)}\n"
   })

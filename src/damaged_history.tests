@@ -1,56 +1,35 @@
 // Undo and redo that meet damage, and the commands that a damaged history mustn't stop.
-import io
-import server/scenarios { main_host, read_file_bytes, remove_file, run_command, write_file }
-import ./main
-
-fn output(command: Str) -> Text {
-  result = run_command("map {command}")
-  expect result.stderr == "" and result.exit_code == 0
-  result.stdout
-}
+import server/scenarios { read_file_bytes, remove_file, run_command, write_file }
+import ./shell { bytes_of, files_in, flip, output, with_new_map }
 
 // Strokes 1 to 3 each paint a cell in two regions. Stroke 4 paints another patch of the second.
 fn with_strokes(scene: fn()) {
-  scenarios.run(main.main, autostart: false, () => {
-    _ = output("new")
+  with_new_map(() => {
     for tile in ["a", "b", "c"] { _ = output("paint {tile} -1,0 0,0") }
     _ = output("paint d 32,0")
     scene()
   })
 }
 
-fn saved(name: Str) -> List<u8> {
-  read_file_bytes("map/{name}") else panic("{name} is missing")
-}
-
-fn all_files() -> List<(Text, List<u8>)> {
-  main_host().run_function(() => io.list_names("map")).map(name => (name, saved(name)))
-}
-
-fn expect_report(command: Str, message: Str) {
-  before = all_files()
+// The command exits with 3 and this message, and leaves every file as it was.
+fn expect_stopped(command: Str, message: Str) {
+  before = files_in("map")
   result = run_command("map {command}")
   expect result.exit_code == 3 and result.stdout == "" and result.stderr.contains(message)
-  expect all_files() == before
-}
-
-fn flip(name: Str, at: Int) {
-  var contents = saved(name)
-  contents[at.floor_mod(contents.size)] ^= 1
-  write_file("map/{name}", contents)
+  expect files_in("map") == before
 }
 
 type Harm = removed | overwritten | bad_index | bad_patches
 
-fn damage_stroke(name: Str, harm: Harm) {
+fn damage_stroke(file: Str, harm: Harm) {
   match harm {
-    :removed => remove_file("map/{name}")
-    :overwritten => write_file("map/{name}", "junk")
-    :bad_index => flip(name, -1)
+    :removed => remove_file(file)
+    :overwritten => write_file(file, "junk")
+    :bad_index => flip(file, -1)
     :bad_patches => {
       // Both sides of its last region, so that the first could have been staged by then.
-      contents = saved(name)
-      for tile in ["a ", "b "] { flip(name, last_place(contents, tile)) }
+      contents = bytes_of(file)
+      for tile in ["a ", "b "] { flip(file, last_place(contents, tile)) }
     }
   }
 }
@@ -68,8 +47,8 @@ test "a damaged stroke can't be undone or redone, and stops nothing else" with s
   with_strokes(() => {
     if is_undone { _ = output("undo 4") }
     listed = output("history")
-    damage_stroke("stroke.2", harm)
-    expect_report(if is_undone { "redo 4" } else { "undo 4" }, "map/stroke.2")
+    damage_stroke("map/stroke.2", harm)
+    expect_stopped(if is_undone { "redo 4" } else { "undo 4" }, "map/stroke.2")
     for command in ["info", "tidy", "play"] { _ = output(command) }
     expect output("history") == listed
 
@@ -83,7 +62,7 @@ test "a damaged stroke can't be undone or redone, and stops nothing else" with s
 test "a damaged stroke can be forgotten" with scenarios {
   harm = each(Harm.all)
   with_strokes(() => {
-    damage_stroke("stroke.2", harm)
+    damage_stroke("map/stroke.2", harm)
     expect output("forget 2").lines()
       == ["forgot stroke 1: paint at -1,0 0,0", "forgot stroke 2: paint at -1,0 0,0"]
     _ = output("tidy")
@@ -102,18 +81,18 @@ test "strokes can be forgotten while ground is lost, which stays lost" with scen
     }
 
     expect output("forget 1") == "forgot stroke 1: paint at -1,0 0,0\n"
-    expect_report("show 0,0 0,0", "the lost ground is 0,0 511,511")
+    expect_stopped("show 0,0 0,0", "the lost ground is 0,0 511,511")
     expect output("show -1,0 -1,0") == "c\n"
 
     write_file("map/catalog", "junk")
-    expect_report("forget 1", `"map/catalog" is damaged`)
+    expect_stopped("forget 1", `"map/catalog" is damaged`)
   })
 }
 
 test "another stroke's file isn't taken for the right one" with scenarios {
   with_strokes(() => {
-    write_file("map/stroke.3", saved("stroke.2"))
-    expect_report("undo 2", `"map/stroke.3" is damaged, so that stroke can't be undone or redone`)
+    write_file("map/stroke.3", bytes_of("map/stroke.2"))
+    expect_stopped("undo 2", `"map/stroke.3" is damaged, so that stroke can't be undone or redone`)
   })
 }
 
@@ -127,14 +106,14 @@ test "an undo or redo that would change a lost region changes nothing" with scen
       write_file("map/region.0.0.0", "junk")
     }
 
-    expect_report(word, "the lost ground is 0,0 511,511")
+    expect_stopped(word, "the lost ground is 0,0 511,511")
   })
 }
 
 test "a lost patch stops just the strokes that changed it" with scenarios {
   with_strokes(() => {
-    flip("region.0.0.0", last_place(saved("region.0.0.0"), "c "))
-    expect_report("undo 2", "the lost ground is 0,0 31,31")
+    flip("map/region.0.0.0", last_place(bytes_of("map/region.0.0.0"), "c "))
+    expect_stopped("undo 2", "the lost ground is 0,0 31,31")
     expect output("undo") == "undid stroke 4: 1 patch in 1 region\n"
 
     // A stroke that fails or is refused forgets nothing.
@@ -146,18 +125,18 @@ test "a lost patch stops just the strokes that changed it" with scenarios {
       == ["stroke 5: 1 patch in 1 region", "gave up lost ground, and emptied the history"]
     expect output("history") == "no history\n"
     _ = output("tidy")
-    expect not all_files().any(((name, _)) => name.starts_with("stroke."))
+    expect not files_in("map").any(file => file.name.starts_with("stroke."))
   })
 }
 
 test "a damaged list of strokes is reported, until a stroke starts a new one" with scenarios {
   with_strokes(() => {
-    flip("catalog", -1)
+    flip("map/catalog", -1)
     expect output("tidy").starts_with("tidied region ")
     expect output("show -1,0 0,0") == "cc\n" and output("info").starts_with("4 strokes")
     expect read_file_bytes("map/stroke.1") is not none
     for command in ["history", "undo", "redo", "forget 1"] {
-      expect_report(command, `"map/catalog" has a damaged history`)
+      expect_stopped(command, `"map/catalog" has a damaged history`)
     }
 
     _ = output("paint e 0,0")

@@ -1,22 +1,18 @@
 // Kills, power cuts, failing disks and races, for the real main on a simulated machine.
-import file_details
-import io
 import tasks
 import server/scenarios {
   check_all_or_nothing, check_concurrent, main_host, power_loss, run_command,
 }
 import ./main
+import ./shell { link_backup, output, with_new_map }
 
 const show = "map show -6,-4 6,4"
 const history = "map history"
 
 // A map whose four regions have live patches and gaps between them.
 fn with_used_map(scene: fn()) {
-  scenarios.run(main.main, autostart: false, () => {
-    for command in ["new", "room -5,-3 5,3", "fill , 0,0"] {
-      expect run_command("map {command}").exit_code == 0
-    }
-
+  with_new_map(() => {
+    for command in ["room -5,-3 5,3", "fill , 0,0"] { _ = output(command) }
     scene()
   })
 }
@@ -30,15 +26,6 @@ test "whatever fails, a stroke that starts a new region lands whole" with scenar
   with_used_map(() => check_all_or_nothing("map paint = -1,0 512,0", reads: [
     "map show -1,0 512,0",
   ]))
-}
-
-// Does what `cp -al map backup` does.
-fn link_backup() {
-  main_host().run_function(() => {
-    io.make_folders("backup")
-    for name in io.list_names("map") { file_details.make_hard_link("map/{name}", "backup/{name}") }
-    io.sync("backup")
-  })
 }
 
 const show_backup = "backup show -6,-4 6,4"
@@ -125,18 +112,12 @@ test "whatever fails, a session keeps each stroke that it reported, and at most 
   })
 }
 
-fn succeed(command: Str) -> Text {
-  result = run_command("map {command}")
-  expect result.exit_code == 0
-  result.stdout
-}
-
 test "whatever fails, an undo or redo lands for all of its strokes and regions, or for none"
     with scenarios {
   word = each("undo", "redo")
   with_used_map(() => {
-    _ = succeed("block blank -5,-3 0,3")  // This erases two whole regions.
-    if word == "redo" { _ = succeed("undo 2") }
+    _ = output("block blank -5,-3 0,3")  // This erases two whole regions.
+    if word == "redo" { _ = output("undo 2") }
     check_all_or_nothing("map {word} 2", reads: [show, history])
   })
 }
@@ -144,7 +125,7 @@ test "whatever fails, an undo or redo lands for all of its strokes and regions, 
 test "whatever fails, an undo over linked regions lands whole, and not in the backup"
     with scenarios {
   with_used_map(() => {
-    _ = succeed("paint x -1,0 0,0")
+    _ = output("paint x -1,0 0,0")
     link_backup()
     check_all_or_nothing("map undo 2", reads: [show, history, show_backup, "backup history"])
   })
@@ -160,7 +141,7 @@ test "several players undo at once, and each takes back a different stroke" with
   with_used_map(() => {
     replies = simulate(only: [], () => tasks.map_index(3, _ => run_command("map undo").stdout))
     expect replies.sorted() == [""] + [1, 2].map(n => "undid stroke {n}: 4 patches in 4 regions\n")
-    expect succeed("show -1,0 0,0") == "  \n"
+    expect output("show -1,0 0,0") == "  \n"
   })
 }
 
@@ -181,16 +162,16 @@ test "whatever fails, a session keeps what it reported, and its history agrees w
   with_used_map(() => {
     reported = simulate(() => run_command("map play", input: wavering)).stdout.count("stroke ")
     power_loss()
-    standing = 2 - succeed("history").count("(undone)")
-    cells = succeed("show -1,0 0,0")
+    standing = 2 - output("history").count("(undone)")
+    cells = output("show -1,0 0,0")
 
     // Go through the whole history, after tidying has taken what it will.
-    _ = succeed("tidy")
-    if standing > 0 { _ = succeed("undo {standing}") }
+    _ = output("tidy")
+    if standing > 0 { _ = output("undo {standing}") }
     var tiles = ""
     for step in 0..=2 {
-      if step > 0 { _ = succeed("redo") }
-      shown = succeed("show -1,0 0,0")
+      if step > 0 { _ = output("redo") }
+      shown = output("show -1,0 0,0")
       expect shown[0] == shown[1] and (step != standing or shown == cells)
       tiles.add(shown[..1])
     }
@@ -202,7 +183,7 @@ test "whatever fails, a session keeps what it reported, and its history agrees w
 test "whatever fails, all of the strokes are forgotten or none, and not in the backup"
     with scenarios {
   with_used_map(() => {
-    _ = succeed("paint x -1,0 0,0")
+    _ = output("paint x -1,0 0,0")
     link_backup()
     check_all_or_nothing("map forget 2", reads: [show, history, show_backup, "backup history"])
   })
@@ -218,14 +199,14 @@ test "whatever fails, a stroke that was reported as forgotten stays so, and the 
     with scenarios {
   script = "forget 1\ntidy\nforget 1\n"
   with_used_map(() => {
-    cells = succeed("show -6,-4 6,4")
+    cells = output("show -6,-4 6,4")
     reported = simulate(() => run_command("map play", input: script)).stdout.count("forgot ")
     power_loss()
-    kept = succeed("history").count("stroke ")
+    kept = output("history").count("stroke ")
     expect reported <= 2 - kept <= reported + 1
-    expect succeed("show -6,-4 6,4") == cells
+    expect output("show -6,-4 6,4") == cells
 
-    if kept > 0 { _ = succeed("undo {kept}") }
-    expect succeed("show -1,0 0,0") == [",,\n", "..\n", "  \n"][kept]
+    if kept > 0 { _ = output("undo {kept}") }
+    expect output("show -1,0 0,0") == [",,\n", "..\n", "  \n"][kept]
   })
 }

@@ -1,40 +1,24 @@
 // These tests run the real main on a simulated machine.
-import io
-import server/scenarios { CommandResult, main_host, read_file_bytes, run_command }
-import ./main
+import server/scenarios { run_command }
+import ./shell { failure, files_in, output, with_new_map }
 
 const opening = "room 0,0 4,2\npaint + 4,1\nfill ~ 1,1\npaint @ 2,1\n"
 
 fn with_four_strokes(scene: fn()) {
-  scenarios.run(main.main, autostart: false, () => {
-    _ = output("new")
+  with_new_map(() => {
     _ = output("play", input: opening)
     scene()
   })
 }
 
-fn output(command: Str, input: Str = "") -> Text {
-  result = run_command("map {command}", input: input)
-  expect result.stderr == "" and result.exit_code == 0
-  result.stdout
-}
-
-fn file_names() -> List<Text> { main_host().run_function(() => io.list_names("map")) }
-
-fn all_files() -> List<(Text, List<u8>?)> {
-  file_names().map(name => (name, read_file_bytes("map/{name}")))
-}
-
 fn expect_refusal(command: Str, message: Str) {
-  before = all_files()
-  expect run_command("map {command}")
-    == CommandResult { exit_code: 1, stderr: "campaign: {message}\n" }
-  expect all_files() == before
+  before = files_in("map")
+  expect run_command("map {command}") == failure(1, message)
+  expect files_in("map") == before
 }
 
 test "forgotten strokes are out of undo's reach, and the game goes on" with scenarios {
-  scenarios.run(main.main, autostart: false, () => {
-    expect output("new") == ""
+  with_new_map(() => {
     expect output("play", input: "{opening}forget 2\nhistory\nshow 0,0 4,2\n").lines() == [
       "stroke 1: 1 patch in 1 region",
       "stroke 2: 1 patch in 1 region",
@@ -130,7 +114,8 @@ test "the next tidying removes the files of just the forgotten strokes" with sce
   with_four_strokes(() => {
     _ = output("forget 2")
     _ = output(tidying)
-    expect file_names().filter(name => name.starts_with("stroke.")) == ["stroke.3", "stroke.4"]
+    names = files_in("map").map(file => file.name)
+    expect names.filter(name => name.starts_with("stroke.")) == ["stroke.3", "stroke.4"]
     _ = output("undo 2")
     expect output("show 0,1 4,1") == "#...+\n"
   })

@@ -1,4 +1,4 @@
-// Helpers for tests that call the modules on a fake disk.
+// Helpers for tests that call the modules on a fake disk. Those that run main use shell.tests.
 import file_details
 import io
 import system { FakeDisk, FileKind }

@@ -1,28 +1,11 @@
 // These tests run the real main on a simulated machine.
 import server/scenarios {
-  CommandResult, becomes_true, read_file_bytes, remove_file, run_command, start_command, write_file,
+  CommandResult, becomes_true, remove_file, run_command, start_command, write_file,
 }
-
-fn with_new_map(scene: fn()) {
-  scenarios.run(main, autostart: false, () => {
-    expect output("new") == ""
-    scene()
-  })
-}
-
-// Runs a command that has to succeed, and returns what it printed.
-fn output(command: Str, input: Str = "") -> Text {
-  result = run_command("map {command}", input: input)
-  expect result.stderr == "" and result.exit_code == 0
-  result.stdout
-}
-
-fn refusal(exit_code: Int, message: Str) -> CommandResult {
-  CommandResult { exit_code, stderr: "campaign: {message}\n" }
-}
+import ./shell { bytes_of, failure, flip, output, with_new_map }
 
 fn damage(ground: Str) -> CommandResult {
-  refusal(3, "\"map/region.0.0.0\" is damaged; the lost ground is {ground}")
+  failure(3, "\"map/region.0.0.0\" is damaged; the lost ground is {ground}")
 }
 
 test "each kind of stroke is saved, where four regions meet" with scenarios {
@@ -51,8 +34,7 @@ test "every command takes any spelling of the map's folder" with scenarios {
   folder = each("map/.", "map/", "map/./", "./map/.", "map//")
   scenarios.run(main, autostart: false, () => {
     for command in ["new", "paint x 0,0", "paint o 0,0", "info", "tidy", "play", "show 0,0 0,0"] {
-      result = run_command("{folder} {command}")
-      expect result.stderr == "" and result.exit_code == 0
+      _ = output(command, map: folder)
     }
 
     expect output("show 0,0 0,0") == "o\n"
@@ -108,7 +90,7 @@ test "a session's end tidies from 4,096 wasted bytes, and tidy from one" with sc
     _ = output("paint x 0,0 1024,0")
     for x, waste in [4095, 4096, 1] {
       name = "map/region.{x}.0.0"
-      saved = read_file_bytes(name) else panic("it was just painted")
+      saved = bytes_of(name)
       write_file(name, saved + List.filled(waste, u8(0)))
     }
 
@@ -164,10 +146,10 @@ test "a refused command says why, and changes nothing" with scenarios {
   with_new_map(() => {
     _ = output("paint x 0,0")
     expect run_command("map fill o -5,5")
-      == refusal(1, "-5,5 isn't enclosed, so the fill would never end")
-    expect run_command("map new") == refusal(1, "a new map needs an empty folder")
+      == failure(1, "-5,5 isn't enclosed, so the fill would never end")
+    expect run_command("map new") == failure(1, "a new map needs an empty folder")
     expect run_command("mop paint x 0,0")
-      == refusal(1, "there's no map in that folder (`new` starts one)")
+      == failure(1, "there's no map in that folder (`new` starts one)")
     for typo in ["paint xy 0,0", "paint é 0,0", "paint x", "fill x 0", "show 0,0", "dig"] {
       expect run_command("map {typo}").exit_code == 2
     }
@@ -187,7 +169,7 @@ test "a stroke that's too large is refused, and uses no stroke number" with scen
   with_new_map(() => {
     for stroke in strokes {
       expect run_command("map {stroke}")
-        == refusal(1, "that stroke is too large: it may paint in at most 4,096 regions")
+        == failure(1, "that stroke is too large: it may paint in at most 4,096 regions")
     }
 
     expect output("paint o 1,1") == "stroke 1: 1 patch in 1 region\n"
@@ -198,9 +180,7 @@ test "a stroke that's too large is refused, and uses no stroke number" with scen
 test "a damaged or missing file is reported, and isn't printed or painted over" with scenarios {
   with_new_map(() => {
     _ = output("paint x -1,0 0,0")
-    var region = read_file_bytes("map/region.0.0.0") else panic("it was just painted")
-    region[0] ^= 1
-    write_file("map/region.0.0.0", region)
+    flip("map/region.0.0.0", 0)
     for command in ["show -1,0 0,0", "paint o -1,0 0,0", "fill o -1,0"] {
       expect run_command("map {command}") == damage("0,0 31,31")
     }
@@ -209,17 +189,17 @@ test "a damaged or missing file is reported, and isn't printed or painted over" 
 
     remove_file("map/region.0.0.0")
     expect run_command("map show 0,0 0,0")
-      == refusal(3, `"map/region.0.0.0": no such file or folder; the lost ground is 0,0 511,511`)
+      == failure(3, `"map/region.0.0.0": no such file or folder; the lost ground is 0,0 511,511`)
 
     write_file("map/catalog", "")
-    expect run_command("map paint o -1,0") == refusal(3, `"map/catalog" is damaged`)
+    expect run_command("map paint o -1,0") == failure(3, `"map/catalog" is damaged`)
   })
 }
 
 test "a file that's cut short by less than its waste is reported too" with scenarios {
   with_new_map(() => {
     for command in ["room 0,0 40,40", "paint x 5,5"] { _ = output(command) }
-    saved = read_file_bytes("map/region.0.0.0") else panic("it was just painted")
+    saved = bytes_of("map/region.0.0.0")
     write_file("map/region.0.0.0", saved[..saved.size - 20])
     for command in ["show 0,0 0,0", "info", "tidy --regions 0", "play"] {
       expect run_command("map {command}") == damage("0,0 511,511")
@@ -230,9 +210,7 @@ test "a file that's cut short by less than its waste is reported too" with scena
 test "info and tidy report a damaged directory" with scenarios {
   with_new_map(() => {
     _ = output("paint x 0,0")
-    var saved = read_file_bytes("map/region.0.0.0") else panic("it was just painted")
-    saved[saved.size - 1] ^= 1
-    write_file("map/region.0.0.0", saved)
+    flip("map/region.0.0.0", -1)
     for command in ["info", "tidy"] { expect run_command("map {command}") == damage("0,0 511,511") }
   })
 }
@@ -265,12 +243,10 @@ test "erasing all of a lost region gives it up, and the game goes on" with scena
 test "an eraser that would give up lost ground doesn't take an intact room with it" with scenarios {
   with_new_map(() => {
     for command in ["room 0,0 4,2", "room 600,0 604,2"] { _ = output(command) }
-    var saved = read_file_bytes("map/region.1.0.0") else panic("it was just painted")
-    saved[0] ^= 1
-    write_file("map/region.1.0.0", saved)
+    flip("map/region.1.0.0", 0)
 
     expect run_command("map block blank 0,0 999,999")
-      == refusal(3, `"map/region.1.0.0" is damaged; the lost ground is 576,0 607,31`)
+      == failure(3, `"map/region.1.0.0" is damaged; the lost ground is 576,0 607,31`)
     expect output("show 0,0 4,2") == "#####\n#...#\n#####\n"
     expect output("history").count("stroke") == 2
   })
@@ -281,7 +257,7 @@ test "one painted cell stops a block from giving ground up, and blank cells don'
     _ = output("play", input: "room 0,0 4,2\nroom 600,0 604,2\npaint + 4,1\n")
     write_file("map/region.1.0.0", "junk")
     expect run_command("map block blank 4,0 1023,511")
-      == refusal(3, `"map/region.1.0.0" is damaged; the lost ground is 512,0 1023,511`)
+      == failure(3, `"map/region.1.0.0" is damaged; the lost ground is 512,0 1023,511`)
     expect output("history").count("stroke") == 3
     expect output("undo") == "undid stroke 3: 1 patch in 1 region\n"
     expect output("show 0,0 4,2") == "#####\n#...#\n#####\n"

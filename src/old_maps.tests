@@ -2,6 +2,7 @@
 // runs longer than a byte can count, and paint in two of the furthest corners.
 import server/scenarios { run_command, write_file }
 import ./main
+import ./shell { output }
 
 const files_of_2027_01 = embed "../test/maps/2027-01/"
 
@@ -20,12 +21,6 @@ fn with_old_map(scene: fn()) {
     for (name, contents) in files_of_2027_01 { write_file("map/{name}", contents) }
     scene()
   })
-}
-
-fn output(command: Str) -> Text {
-  result = run_command("map {command}")
-  expect result.stderr == "" and result.exit_code == 0
-  result.stdout
 }
 
 fn expect_old_cells() {

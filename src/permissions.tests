@@ -5,7 +5,7 @@ import system { FakeDisk }
 import ./catalog
 import ./grid { Area, Point }
 import ./helpers { at, link_copy, printed }
-import ./history { Direction, TooFew }
+import ./history { Direction }
 import ./map_folder
 import ./model { Game, Ink }
 import ./region { CantKeepAccess }

@@ -1,33 +1,16 @@
 // A backup that's put in the map's place, as `mv map old; mv backup map` does, at any moment.
 import io
 import sim
-import server/scenarios {
-  CommandResult, becomes_true, main_host, read_file_bytes, run_command, start_command, write_file,
-}
-import ./main
-
-fn output(arguments: Str) -> Text {
-  result = run_command(arguments)
-  expect result.stderr == "" and result.exit_code == 0
-  result.stdout
-}
-
-fn files_in(folder: Str) -> List<(Text, List<u8>)> {
-  names = main_host().run_function(() => io.list_names("./{folder}"))
-  names.map(name => (name, read_file_bytes("{folder}/{name}") else panic("it was just listed")))
-}
-
-fn copy_map(to: Str) {
-  for (name, contents) in files_in("map") { write_file("{to}/{name}", contents) }
-}
+import server/scenarios { becomes_true, main_host, run_command, start_command }
+import ./shell { copy_map, files_in, output, with_new_map }
 
 // The map has moved on since the backup. It has waste, a leftover and an undone stroke.
 fn with_backup(scene: fn()) {
-  scenarios.run(main.main, autostart: false, () => {
-    for command in ["new", "paint a -1,0 0,0"] { _ = output("map {command}") }
-    copy_map("backup")
+  with_new_map(() => {
+    _ = output("paint a -1,0 0,0")
+    copy_map("map", "backup")
     for command in ["paint b 0,0", "paint blank -1,0", "paint c 1,0", "undo"] {
-      _ = output("map {command}")
+      _ = output(command)
     }
 
     scene()
@@ -59,11 +42,10 @@ test "whenever a backup is restored, a command acts on one whole map and leaves 
   operation = each(1..=last_operation)
   with_backup(() => {
     // The command gets its map by its first file operation. A twin of that map shows what it does.
-    (began_on, other) = if operation == 1 { ("map", "old") } else { ("old", "map") }
+    began_on: Path = if operation == 1 { "map" } else { "old" }
+    other: Path = if operation == 1 { "old" } else { "map" }
     untouched = files_in(if operation == 1 { "map" } else { "backup" })
-    for (name, contents) in files_in(if operation == 1 { "backup" } else { "map" }) {
-      write_file("twin/{name}", contents)
-    }
+    copy_map(if operation == 1 { "backup" } else { "map" }, "twin")
 
     expected = run_command("twin {command}")
     (result, restored) =
@@ -87,7 +69,7 @@ test "a session's next command uses the restored map" with scenarios {
     session.type_text("paint y 1,0\n")
     session.close_input()
     expect session.wait_for_exit(1m) == 0
-    expect output("map show -1,0 2,0") == "aay \n" and files_in("old") == before
+    expect output("show -1,0 2,0") == "aay \n" and files_in("old") == before
   })
 }
 

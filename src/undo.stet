@@ -1,7 +1,7 @@
 // Undo and redo. They stage the patches that the strokes' files have kept, just as a stroke stages
 // its own, and commit those and the history by one new catalog.
 import ./catalog { WritingTurn }
-import ./grid { RegionId, Slot }
+import ./grid { Slot }
 import ./history { Direction, Entry }
 import ./map_folder
 import ./patch { Patch }

@@ -1,19 +1,6 @@
 // These tests run the real main on a simulated machine.
-import server/scenarios { CommandResult, run_command, write_file }
-import ./main
-
-fn with_new_map(scene: fn()) {
-  scenarios.run(main.main, autostart: false, () => {
-    expect output("new") == ""
-    scene()
-  })
-}
-
-fn output(command: Str) -> Text {
-  result = run_command("map {command}")
-  expect result.stderr == "" and result.exit_code == 0
-  result.stdout
-}
+import server/scenarios { run_command, write_file }
+import ./shell { failure, output, with_new_map }
 
 // Each step is a line to type, and the lines that it prints. The last may fail with `error`.
 fn expect_session(steps: [(Text, List<Text>)], exit_code: Int = 0, error: Str = "") {
@@ -21,10 +8,6 @@ fn expect_session(steps: [(Text, List<Text>)], exit_code: Int = 0, error: Str = 
   expect result.stdout == steps.flat_map(step => step.1.map(line => "{line}\n")).join("")
   expect result.exit_code == exit_code
   expect result.stderr == if exit_code == 0 { "" } else { "campaign: line {steps.size}: {error}\n" }
-}
-
-fn refusal(exit_code: Int, message: Str) -> CommandResult {
-  CommandResult { exit_code, stderr: "campaign: {message}\n" }
 }
 
 test "strokes are undone and redone across sessions, until ground is given up" with scenarios {
@@ -75,7 +58,7 @@ test "strokes are undone and redone across sessions, until ground is given up" w
       "can't redo that many strokes: 0 can be redone",
     )
 
-    expect run_command("map undo 4") == refusal(1, "can't undo that many strokes: 3 can be undone")
+    expect run_command("map undo 4") == failure(1, "can't undo that many strokes: 3 can be undone")
 
     expect_session(
       [
@@ -112,7 +95,7 @@ test "strokes are undone and redone across sessions, until ground is given up" w
 
     write_file("map/region.1.0.0", "junk")
     expect run_command("map undo")
-      == refusal(3, `"map/region.1.0.0" is damaged; the lost ground is 512,0 1023,511`)
+      == failure(3, `"map/region.1.0.0" is damaged; the lost ground is 512,0 1023,511`)
 
     expect_session(
       [
@@ -160,7 +143,7 @@ test "a count is any whole number from 1, however long" with scenarios {
 
       for count in ["2", "101", "99999999999999999999"] {
         expect run_command("map {word} {count}")
-          == refusal(1, "can't {word} that many strokes: 1 can be {word}ne")
+          == failure(1, "can't {word} that many strokes: 1 can be {word}ne")
       }
 
       expect output("{word} 01").ends_with("did stroke 1: 1 patch in 1 region\n")
