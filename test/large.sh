@@ -1,11 +1,8 @@
 #!/bin/sh
 # A map of 400 million cells in 1,600 regions, which is more than the program may have files open.
 set -eu
+. "$(dirname "$0")/helpers.sh"
 ulimit -n 256
-
-expect_equal() {
-  [ "$1" = "$2" ] || { echo "expected '$2', but got '$1'"; exit 1; }
-}
 
 world='-10000,-10000 9999,9999'
 "$PROGRAM" map new

@@ -1,10 +1,7 @@
 #!/bin/sh
 # The largest strokes that may land, and how soon larger ones are refused.
 set -eu
-
-expect_equal() {
-  [ "$1" = "$2" ] || { echo "expected '$2', but got '$1'"; exit 1; }
-}
+. "$(dirname "$0")/helpers.sh"
 
 # It gets a second of processor time, which a busy machine doesn't use up.
 expect_too_large() {

@@ -1,6 +1,7 @@
 #!/bin/sh
 # Real permissions. Root sets them up, and the program runs without root's privileges.
 set -eu
+. "$(dirname "$0")/helpers.sh"
 
 unprivileged() { setpriv --bounding-set=-all --inh-caps=-all "$@"; }
 
@@ -13,12 +14,10 @@ fi 2> err
 snapshot() { stat -c '%n %a %g' keep/region.*; cksum keep/catalog keep/region.*; }
 
 # The command has to exit with 3, name the room's file and leave the regions as they were.
-expect_refusal() {
+expect_denial() {
   snapshot > before
-  code=0
-  unprivileged "$PROGRAM" keep "$@" > out 2> err || code=$?
-  [ "$code" = 3 ] && grep -qF '"keep/region.0.0.0"' err ||
-    { echo "$*: exited with $code: $(cat out err)"; exit 1; }
+  expect_exit 3 unprivileged "$PROGRAM" keep "$@"
+  expect_text err '"keep/region.0.0.0"'
   snapshot | diff before -
 }
 
@@ -29,21 +28,21 @@ expect_refusal() {
 chgrp 4321 keep/region.0.0.0
 for mode in 660 644; do
   chmod $mode keep/region.0.0.0
-  expect_refusal tidy
+  expect_denial tidy
 done
 
 cp -al keep backup
-expect_refusal paint y 1,1
-expect_refusal undo
-expect_refusal block blank 0,0 9,9
+expect_denial paint y 1,1
+expect_denial undo
+expect_denial block blank 0,0 9,9
 
 rm -r backup
 chgrp "$(id -g)" keep/region.0.0.0
 chmod a-w keep/region.0.0.0
-expect_refusal paint y 1,1
-expect_refusal block blank 0,0 9,9
-expect_refusal undo 2
-expect_refusal tidy
+expect_denial paint y 1,1
+expect_denial block blank 0,0 9,9
+expect_denial undo 2
+expect_denial tidy
 
 # Whoever may keep the group does.
 chgrp 4321 keep/region.0.0.0

@@ -1,10 +1,7 @@
 #!/bin/sh
 # Puts a backup in a map's place while a real stroke is being written.
 set -eu
-
-expect_equal() {
-  [ "$1" = "$2" ] || { echo "expected '$2', but got '$1'"; exit 1; }
-}
+. "$(dirname "$0")/helpers.sh"
 
 "$PROGRAM" keep new
 "$PROGRAM" keep room 0,0 16383,16383 --floor blank > out
