@@ -1,9 +1,11 @@
 // Each way to lose ground, and the strokes that may or may not give it up.
-import server/scenarios { check_all_or_nothing, main_host, remove_file, run_command, write_file }
+import server/scenarios {
+  CommandResult, check_all_or_nothing, main_host, remove_file, run_command, write_file,
+}
 import ./grid { Area, Point }
 import ./helpers { at }
 import ./model { Model }
-import ./shell { bytes_of, files_in, flip, output, with_new_map }
+import ./shell { bytes_of, failure, files_in, flip, output, with_new_map }
 
 fn corners(area: Area) -> Text {
   "{area.columns.first},{area.rows.first} {area.columns.last},{area.rows.last}"
@@ -15,6 +17,113 @@ fn expect_lost_ground(command: Str, lost: Area) {
   result = run_command("map {command}")
   expect result.exit_code == 3 and result.stdout == ""
   expect result.stderr.ends_with("; the lost ground is {corners(lost)}\n")
+}
+
+fn damage_report(file: Str, lost: Str) -> CommandResult {
+  failure(3, "\"map/{file}\" is damaged; the lost ground is {lost}")
+}
+
+test "a damaged or missing file is reported, and isn't printed or painted over" with scenarios {
+  with_new_map(() => {
+    _ = output("paint x -1,0 0,0")
+    flip("map/region.0.0.0", 0)
+    for command in ["show -1,0 0,0", "paint o -1,0 0,0", "fill o -1,0"] {
+      expect run_command("map {command}") == damage_report("region.0.0.0", "0,0 31,31")
+    }
+
+    expect output("show -1,0 -1,0") == "x\n"
+
+    remove_file("map/region.0.0.0")
+    expect run_command("map show 0,0 0,0")
+      == failure(3, `"map/region.0.0.0": no such file or folder; the lost ground is 0,0 511,511`)
+
+    write_file("map/catalog", "")
+    expect run_command("map paint o -1,0") == failure(3, `"map/catalog" is damaged`)
+  })
+}
+
+test "a file that's cut short by less than its waste is reported too" with scenarios {
+  with_new_map(() => {
+    for command in ["room 0,0 40,40", "paint x 5,5"] { _ = output(command) }
+    saved = bytes_of("map/region.0.0.0")
+    write_file("map/region.0.0.0", saved[..saved.size - 20])
+    for command in ["show 0,0 0,0", "info", "tidy --regions 0", "play"] {
+      expect run_command("map {command}") == damage_report("region.0.0.0", "0,0 511,511")
+    }
+  })
+}
+
+test "info and tidy report a damaged directory" with scenarios {
+  with_new_map(() => {
+    _ = output("paint x 0,0")
+    flip("map/region.0.0.0", -1)
+    for command in ["info", "tidy"] {
+      expect run_command("map {command}") == damage_report("region.0.0.0", "0,0 511,511")
+    }
+  })
+}
+
+test "erasing all of a lost region gives it up, and the game goes on" with scenarios {
+  with_new_map(() => {
+    for command in ["room 0,0 4,2", "room 600,0 604,2"] { _ = output(command) }
+    write_file("map/region.0.0.0", "junk")
+
+    for command in [
+      "block blank 0,0 511,510",
+      "block blank -5,-5 600,511",
+      "paint x 0,3 2097151,3",
+    ] {
+      expect run_command("map {command}") == damage_report("region.0.0.0", "0,0 511,511")
+    }
+
+    expect output("show 599,0 604,3") == " #####\n #...#\n #####\n      \n"
+    expect output("block blank -5,-5 599,511") == "stroke 3: 256 patches in 1 region\n{gave_up}"
+
+    expect output("show 0,0 4,0") == "     \n"
+    expect output("show 599,0 604,2") == " #####\n #...#\n #####\n"
+    expect output("paint x 0,0 600,0") == "stroke 4: 19 patches in 2 regions\n"
+    expect output("tidy").starts_with("tidied region 1,0, ")
+    expect output("info").starts_with("4 strokes, 2 regions\n")
+  })
+}
+
+test "an eraser that would give up lost ground doesn't take an intact room with it" with scenarios {
+  with_new_map(() => {
+    for command in ["room 0,0 4,2", "room 600,0 604,2"] { _ = output(command) }
+    flip("map/region.1.0.0", 0)
+
+    expect run_command("map block blank 0,0 999,999")
+      == damage_report("region.1.0.0", "576,0 607,31")
+    expect output("show 0,0 4,2") == "#####\n#...#\n#####\n"
+    expect output("history").count("stroke") == 2
+  })
+}
+
+test "one painted cell stops a block from giving ground up, and blank cells don't" with scenarios {
+  with_new_map(() => {
+    _ = output("play", input: "room 0,0 4,2\nroom 600,0 604,2\npaint + 4,1\n")
+    write_file("map/region.1.0.0", "junk")
+    expect run_command("map block blank 4,0 1023,511")
+      == damage_report("region.1.0.0", "512,0 1023,511")
+    expect output("history").count("stroke") == 3
+    expect output("undo") == "undid stroke 3: 1 patch in 1 region\n"
+    expect output("show 0,0 4,2") == "#####\n#...#\n#####\n"
+
+    expect output("block blank 5,0 2000,2000") == "stroke 4: 256 patches in 1 region\n{gave_up}"
+
+    // The ground is only blank now, so a block over it and the room is an ordinary stroke.
+    script = "history\nshow 600,0 604,0\nblock blank 0,0 1023,511\nundo\nshow 0,0 4,2\n"
+    expect output("play", input: script).lines() == [
+      "no history",
+      "     ",
+      "stroke 5: 1 patch in 1 region",
+      "undid stroke 5: 1 patch in 1 region",
+      "#####",
+      "#...#",
+      "#####",
+      "removed 1 leftover file",
+    ]
+  })
 }
 
 // The region to damage.

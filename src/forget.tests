@@ -109,6 +109,16 @@ test "forgetting never leaves a stroke to be redone without the one before it" w
   })
 }
 
+test "the oldest stroke can't be forgotten alone if all of them are undone" with scenarios {
+  with_new_map(() => {
+    for command in ["room 0,0 4,2", "undo"] { _ = output(command) }
+    session = run_command("map play", input: "paint a 1,1\npaint b 2,1\nundo 2\nforget 1\n")
+    expect session.exit_code == 1 and session.stderr.contains("can't forget just some")
+    expect session.stdout.lines().map(line => line.trim_suffix(": 1 patch in 1 region"))
+      == ["stroke 2", "stroke 3", "undid stroke 3", "undid stroke 2"]
+  })
+}
+
 test "the next tidying removes the files of just the forgotten strokes" with scenarios {
   tidying = each("tidy", "tidy --regions 0", "play")
   with_four_strokes(() => {

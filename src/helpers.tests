@@ -2,7 +2,9 @@
 import file_details
 import io
 import system { FakeDisk, FileKind }
+import ./catalog
 import ./grid { Area, Point }
+import ./map_folder
 import ./store
 
 pub fn at(x: Int, y: Int) -> Point { Point { x, y } }
@@ -38,4 +40,24 @@ pub fn disk_with_folder() -> FakeDisk {
   var disk = FakeDisk.new()
   disk.files["map/catalog"] = []
   disk
+}
+
+pub fn add_waste(column: Int, size: Size) {
+  file = io.open_to_write("map/region.{column}.0.0")
+  file.add(List.filled(size, u8(0)))
+  file.sync()
+}
+
+// Paints a row of regions that waste this many bytes.
+pub fn paint_regions(wastes: [Size]) {
+  catalog.create("map")
+  _ = store.apply("map", :line('#', List.filled_by(wastes.size, x => Point { x: x * 512, y: 0 })))
+  for x, waste in wastes { add_waste(x, waste) }
+}
+
+// The columns of the regions whose copies have been committed, from west to east.
+pub fn tidied_columns() -> List<Int> {
+  turn = catalog.begin_reading(map_folder.open("map"))
+  regions = turn.catalog.regions
+  regions.filter_map((id, head) => if head.generation > 0 { id.x } else { none }).sorted()
 }

@@ -1,12 +1,6 @@
 // These tests run the real main on a simulated machine.
-import server/scenarios {
-  CommandResult, becomes_true, remove_file, run_command, start_command, write_file,
-}
-import ./shell { bytes_of, failure, flip, output, with_new_map }
-
-fn damage(ground: Str) -> CommandResult {
-  failure(3, "\"map/region.0.0.0\" is damaged; the lost ground is {ground}")
-}
+import server/scenarios { becomes_true, run_command, start_command, write_file }
+import ./shell { bytes_of, failure, output, with_new_map }
 
 test "each kind of stroke is saved, where four regions meet" with scenarios {
   with_new_map(() => {
@@ -159,6 +153,15 @@ test "a refused command says why, and changes nothing" with scenarios {
   })
 }
 
+test "open ground can't be filled, and filling it with blank changes nothing" with scenarios {
+  with_new_map(() => {
+    _ = output("room 0,0 4,2")
+    session = run_command("map play", input: "fill blank 100,100\nfill x 100,100\n")
+    expect session.stdout == "no change\n"
+    expect session.exit_code == 1 and session.stderr.contains("isn't enclosed")
+  })
+}
+
 test "a stroke that's too large is refused, and uses no stroke number" with scenarios {
   strokes = [
     "paint x 0,0 2097152,0",
@@ -174,114 +177,6 @@ test "a stroke that's too large is refused, and uses no stroke number" with scen
 
     expect output("paint o 1,1") == "stroke 1: 1 patch in 1 region\n"
     expect output("show 0,0 1,1") == "  \n o\n"
-  })
-}
-
-test "a damaged or missing file is reported, and isn't printed or painted over" with scenarios {
-  with_new_map(() => {
-    _ = output("paint x -1,0 0,0")
-    flip("map/region.0.0.0", 0)
-    for command in ["show -1,0 0,0", "paint o -1,0 0,0", "fill o -1,0"] {
-      expect run_command("map {command}") == damage("0,0 31,31")
-    }
-
-    expect output("show -1,0 -1,0") == "x\n"
-
-    remove_file("map/region.0.0.0")
-    expect run_command("map show 0,0 0,0")
-      == failure(3, `"map/region.0.0.0": no such file or folder; the lost ground is 0,0 511,511`)
-
-    write_file("map/catalog", "")
-    expect run_command("map paint o -1,0") == failure(3, `"map/catalog" is damaged`)
-  })
-}
-
-test "a file that's cut short by less than its waste is reported too" with scenarios {
-  with_new_map(() => {
-    for command in ["room 0,0 40,40", "paint x 5,5"] { _ = output(command) }
-    saved = bytes_of("map/region.0.0.0")
-    write_file("map/region.0.0.0", saved[..saved.size - 20])
-    for command in ["show 0,0 0,0", "info", "tidy --regions 0", "play"] {
-      expect run_command("map {command}") == damage("0,0 511,511")
-    }
-  })
-}
-
-test "info and tidy report a damaged directory" with scenarios {
-  with_new_map(() => {
-    _ = output("paint x 0,0")
-    flip("map/region.0.0.0", -1)
-    for command in ["info", "tidy"] { expect run_command("map {command}") == damage("0,0 511,511") }
-  })
-}
-
-test "erasing all of a lost region gives it up, and the game goes on" with scenarios {
-  with_new_map(() => {
-    for command in ["room 0,0 4,2", "room 600,0 604,2"] { _ = output(command) }
-    write_file("map/region.0.0.0", "junk")
-
-    for command in [
-      "block blank 0,0 511,510",
-      "block blank -5,-5 600,511",
-      "paint x 0,3 2097151,3",
-    ] {
-      expect run_command("map {command}") == damage("0,0 511,511")
-    }
-
-    expect output("show 599,0 604,3") == " #####\n #...#\n #####\n      \n"
-    expect output("block blank -5,-5 599,511").lines()
-      == ["stroke 3: 256 patches in 1 region", "gave up lost ground, and emptied the history"]
-
-    expect output("show 0,0 4,0") == "     \n"
-    expect output("show 599,0 604,2") == " #####\n #...#\n #####\n"
-    expect output("paint x 0,0 600,0") == "stroke 4: 19 patches in 2 regions\n"
-    expect output("tidy").starts_with("tidied region 1,0, ")
-    expect output("info").starts_with("4 strokes, 2 regions\n")
-  })
-}
-
-test "an eraser that would give up lost ground doesn't take an intact room with it" with scenarios {
-  with_new_map(() => {
-    for command in ["room 0,0 4,2", "room 600,0 604,2"] { _ = output(command) }
-    flip("map/region.1.0.0", 0)
-
-    expect run_command("map block blank 0,0 999,999")
-      == failure(3, `"map/region.1.0.0" is damaged; the lost ground is 576,0 607,31`)
-    expect output("show 0,0 4,2") == "#####\n#...#\n#####\n"
-    expect output("history").count("stroke") == 2
-  })
-}
-
-test "one painted cell stops a block from giving ground up, and blank cells don't" with scenarios {
-  with_new_map(() => {
-    _ = output("play", input: "room 0,0 4,2\nroom 600,0 604,2\npaint + 4,1\n")
-    write_file("map/region.1.0.0", "junk")
-    expect run_command("map block blank 4,0 1023,511")
-      == failure(3, `"map/region.1.0.0" is damaged; the lost ground is 512,0 1023,511`)
-    expect output("history").count("stroke") == 3
-    expect output("undo") == "undid stroke 3: 1 patch in 1 region\n"
-    expect output("show 0,0 4,2") == "#####\n#...#\n#####\n"
-
-    expect output("block blank 5,0 2000,2000").lines()
-      == ["stroke 4: 256 patches in 1 region", "gave up lost ground, and emptied the history"]
-    script = "history\nshow 600,0 604,0\nblock blank 0,0 1023,511\nundo\nshow 0,0 4,2\n"
-    session = run_command("map play", input: "{script}fill blank 100,100\nfill x 100,100\n")
-    expect session.exit_code == 1 and session.stderr.contains("isn't enclosed")
-    expect session.stdout.lines() == [
-      "no history",
-      "     ",
-      "stroke 5: 1 patch in 1 region",
-      "undid stroke 5: 1 patch in 1 region",
-      "#####",
-      "#...#",
-      "#####",
-      "no change",
-    ]
-
-    forgetting = run_command("map play", input: "paint a 1,1\npaint b 2,1\nundo 2\nforget 1\n")
-    expect forgetting.exit_code == 1 and forgetting.stderr.contains("can't forget just some")
-    expect forgetting.stdout.lines().map(line => line.trim_suffix(": 1 patch in 1 region"))
-      == ["stroke 6", "stroke 7", "undid stroke 7", "undid stroke 6"]
   })
 }
 

@@ -1,10 +1,10 @@
-// Region files that this user may not write, or whose group this user isn't in.
+// Who may use a map's files: write-protection, other groups, and what tidying keeps of them.
 import file_details
 import io
 import system { FakeDisk }
 import ./catalog
 import ./grid { Area, Point }
-import ./helpers { at, link_copy, printed }
+import ./helpers { at, link_copy, paint_regions, printed, tidied_columns }
 import ./history { Direction }
 import ./map_folder
 import ./model { Game, Ink }
@@ -228,4 +228,76 @@ test "an eraser doesn't land if a protected leftover would stop its undo" {
 
 test "an eraser doesn't land if its undo would need a copy that can't keep the group" {
   play([:share(1, 0o60), :back_up, :erase_half(false)])
+}
+
+test "a private region is still private after it's tidied" {
+  paint_regions([10])
+  file_details.chmod("map/region.0.0.0", 0o600)
+  _ = tidy.tidy("map", min_waste: 1)
+  expect file_details.metadata("map/region.0.0.1", follow: true)?.mode == 0o600
+}
+
+test "tidying stops at a region that's write-protected" {
+  paint_regions([10, 20])
+  file_details.chmod("map/region.0.0.0", 0o444)
+  expect tidy.tidy("map", min_waste: 1) fails io.Error {
+    path: "map/region.0.0.0",
+    reason: :denied,
+    ..,
+  }
+
+  expect tidied_columns() == [1] and not io.exists("map/region.0.0.1")
+}
+
+// Who may use a file. Its owner can always read and write it.
+data Access { shared_mode: SharedMode, user: u16, group: u16 }
+type SharedMode = Int where 0 <= it <= 0o77
+
+fn Access.give_to(self, path: Path) {
+  file_details.chown(path, Int(@user), Int(@group))
+  file_details.chmod(path, 0o600 + @shared_mode)
+  io.sync(path)
+}
+
+fn Access.is_that_of(self, path: Path) -> Bool {
+  file = file_details.metadata(path, follow: true) else return false
+  file.mode == 0o600 + @shared_mode and file.user == @user and file.group == @group
+}
+
+// Linux has this file, and std reads it to tell whether the id 65534 is a real one.
+fn add_uid_map() {
+  Fs.write_file("/proc/self/uid_map", "         0          0 4294967295\n")
+}
+
+test "no stroke or tidying changes who may use a file, even if the power fails" (
+  of_catalog: Access,
+  of_regions: [Access; 2],
+  changes: u8,
+) {
+  add_uid_map()
+  paint_regions([10, 20])
+  of_catalog.give_to("map/catalog")
+  for x, access in of_regions { access.give_to("map/region.{x}.0.0") }
+
+  Disk.power_loss_after = Int(changes)
+  for tile in "ab".bytes {
+    _ = store.apply("map", :line(tile, [Point { x: 511, y: 0 }, Point { x: 512, y: 0 }])) catch _ {}
+    _ = tidy.tidy("map", min_waste: 1) catch _ {}
+  }
+
+  Disk.restart(Int(changes))
+  expect of_catalog.is_that_of("map/catalog")
+  turn = catalog.begin_reading(map_folder.open("map"))
+  for id, head in turn.catalog.regions {
+    expect of_regions[id.x].is_that_of("map/region.{id.x}.0.{head.generation}")
+  }
+}
+
+test "a region that belongs to nobody and nogroup still does after it's tidied" {
+  add_uid_map()
+  access = Access { shared_mode: 0o60, user: 65534, group: 65534 }
+  paint_regions([10])
+  access.give_to("map/region.0.0.0")
+  _ = tidy.tidy("map", min_waste: 1)
+  expect access.is_that_of("map/region.0.0.1")
 }

@@ -1,8 +1,7 @@
-import file_details
 import io
 import system { FakeDisk }
 import ./grid { Area, Point }
-import ./helpers { printed }
+import ./helpers { add_waste, paint_regions, printed, tidied_columns }
 import ./model { Near, Sketches, sketched_area }
 import ./store
 
@@ -43,26 +42,6 @@ test "more regions than there are commits are tidied in batches" {
   expect tidy("map", min_waste: 1).tidied.size == 67
   expect usages().all(usage => usage.wasted_bytes == 0) and Fs.files.size == 1 + 67 + 2
   expect printed("map", Area.between(west, east)) == "{"b".repeat(67 * 512)}\n"
-}
-
-fn add_waste(column: Int, size: Size) {
-  file = io.open_to_write("map/region.{column}.0.0")
-  file.add(List.filled(size, u8(0)))
-  file.sync()
-}
-
-// Paints a row of regions that waste this many bytes.
-fn paint_regions(wastes: [Size]) {
-  catalog.create("map")
-  _ = store.apply("map", :line('#', List.filled_by(wastes.size, x => Point { x: x * 512, y: 0 })))
-  for x, waste in wastes { add_waste(x, waste) }
-}
-
-// The columns of the regions whose copies have been committed, from west to east.
-fn tidied_columns() -> List<Int> {
-  turn = catalog.begin_reading(map_folder.open("map"))
-  regions = turn.catalog.regions
-  regions.filter_map((id, head) => if head.generation > 0 { id.x } else { none }).sorted()
 }
 
 test "wherever tidying is cut short, it has done the most wasteful regions" {
@@ -198,71 +177,4 @@ test "however a file is cut short, tidying refuses just when a cell was lost" (d
       expect io.exists("map/region.0.0.1")
     }
   }
-}
-
-test "a private region is still private after it's tidied" {
-  paint_regions([10])
-  file_details.chmod("map/region.0.0.0", 0o600)
-  _ = tidy("map", min_waste: 1)
-  expect file_details.metadata("map/region.0.0.1", follow: true)?.mode == 0o600
-}
-
-test "tidying stops at a region that's write-protected" {
-  paint_regions([10, 20])
-  file_details.chmod("map/region.0.0.0", 0o444)
-  expect tidy("map", min_waste: 1) fails io.Error { path: "map/region.0.0.0", reason: :denied, .. }
-  expect tidied_columns() == [1] and not io.exists("map/region.0.0.1")
-}
-
-// Who may use a file. Its owner can always read and write it.
-data Access { shared_mode: SharedMode, user: u16, group: u16 }
-type SharedMode = Int where 0 <= it <= 0o77
-
-fn Access.give_to(self, path: Path) {
-  file_details.chown(path, Int(@user), Int(@group))
-  file_details.chmod(path, 0o600 + @shared_mode)
-  io.sync(path)
-}
-
-fn Access.is_that_of(self, path: Path) -> Bool {
-  file = file_details.metadata(path, follow: true) else return false
-  file.mode == 0o600 + @shared_mode and file.user == @user and file.group == @group
-}
-
-// Linux has this file, and std reads it to tell whether the id 65534 is a real one.
-fn add_uid_map() {
-  Fs.write_file("/proc/self/uid_map", "         0          0 4294967295\n")
-}
-
-test "no stroke or tidying changes who may use a file, even if the power fails" (
-  of_catalog: Access,
-  of_regions: [Access; 2],
-  changes: u8,
-) {
-  add_uid_map()
-  paint_regions([10, 20])
-  of_catalog.give_to("map/catalog")
-  for x, access in of_regions { access.give_to("map/region.{x}.0.0") }
-
-  Disk.power_loss_after = Int(changes)
-  for tile in "ab".bytes {
-    _ = store.apply("map", :line(tile, [Point { x: 511, y: 0 }, Point { x: 512, y: 0 }])) catch _ {}
-    _ = tidy("map", min_waste: 1) catch _ {}
-  }
-
-  Disk.restart(Int(changes))
-  expect of_catalog.is_that_of("map/catalog")
-  turn = catalog.begin_reading(map_folder.open("map"))
-  for id, head in turn.catalog.regions {
-    expect of_regions[id.x].is_that_of("map/region.{id.x}.0.{head.generation}")
-  }
-}
-
-test "a region that belongs to nobody and nogroup still does after it's tidied" {
-  add_uid_map()
-  access = Access { shared_mode: 0o60, user: 65534, group: 65534 }
-  paint_regions([10])
-  access.give_to("map/region.0.0.0")
-  _ = tidy("map", min_waste: 1)
-  expect access.is_that_of("map/region.0.0.1")
 }
