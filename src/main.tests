@@ -94,6 +94,70 @@ test "a session's end tidies from 4,096 wasted bytes, and tidy from one" with sc
   })
 }
 
+test "three sessions carry one map from a pond to the furthest corners" with scenarios {
+  (low, high) = (Int.min_value(), Int.max_value())
+  corner = "{high - 2},{low} {high},{low + 2}"
+  pond = "ooooooo\no~~~~/o\no~~// o\no//   o\nooooooo\n"
+  with_new_map(() => {
+    first = """
+      # The pond
+
+      room 3,2 -3,-2 --wall o --floor blank
+        # A slanted line holds a fill
+      paint / -2,1 2,-1
+      paint / 2,-1 -2,1
+      fill ~ -2,-1
+      show -3,-2 3,2
+      """
+    expect output("play", input: first) == """
+      stroke 1: 4 patches in 4 regions
+      stroke 2: 3 patches in 3 regions
+      no change
+      stroke 3: 3 patches in 3 regions
+      {pond}
+      """
+
+    second =
+      run_command("map play", input: "room {corner}\nshow {corner}\npaint xy 0,0\npaint x 0,0\n")
+    expect second.stdout == "stroke 4: 1 patch in 1 region\n###\n#.#\n###\n"
+    expect second.exit_code == 2 and second.stderr.contains("or the word blank")
+
+    write_file("map/stroke.4", "junk")
+    expect run_command("map undo")
+      == failure(3, `"map/stroke.4" is damaged, so that stroke can't be undone or redone`)
+
+    third = run_command("map play", input: """
+      block blank {low},{low} {high},{high}
+      info
+      undo
+      forget 5
+      history
+      show -3,-2 3,2
+      play
+      """)
+    expect third.stdout == """
+      stroke 5: 5 patches in 5 regions
+      5 strokes, 0 regions
+      undid stroke 5: 5 patches in 5 regions
+      forgot stroke 1: room at -3,-2 3,2
+      forgot stroke 2: paint at -2,-1 2,1
+      forgot stroke 3: fill at -2,-1 1,0
+      forgot stroke 4: room at {corner}
+      forgot stroke 5: block at -3,{low} {high},2 (undone)
+      no history
+      {pond}
+      """
+    expect third.exit_code == 1
+    expect third.stderr == "campaign: line 7: a session is already under way\n"
+
+    expect run_command("map new") == failure(1, "a new map needs an empty folder")
+    expect run_command("nowhere paint x 0,0")
+      == failure(1, "there's no map in that folder (`new` starts one)")
+    write_file("map/catalog", "junk")
+    expect run_command("map show -3,-2 3,2") == failure(3, `"map/catalog" is damaged`)
+  })
+}
+
 test "a script stops at its first failure, and keeps the strokes before it" with scenarios {
   (line, exit_code) = each(("fill o 9,9", 1), ("play", 1), ("new", 1), ("dig 1,0", 2))
   with_new_map(() => {
