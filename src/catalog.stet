@@ -58,6 +58,23 @@ pub spec fn Catalog.keeps(self, number: Int) -> Bool {
   @history is some(history) and any entry in history.kept { entry.number == number }
 }
 
+// Opens a region as the catalog has it. One that has no entry is blank.
+pub fn open_region(folder: io.Folder, committed: Catalog, id: RegionId) -> Region {
+  from folder
+  claim if succeeds {
+    identical(result.folder, folder)
+      and result.id == id
+      and result.head == committed.regions.get(id)
+  }
+
+  head = committed.regions.get(id) else return Region.empty(folder, id, generation: 0)
+  region = Region.open(folder, id, head)
+
+  // A file that's cut short is all lost, even the patches that it still has.
+  _ = region.file_size()
+  region
+}
+
 // The disk failed at the very point of committing, so either catalog may be the live one.
 pub data Unconfirmed { cause: io.Error }
 

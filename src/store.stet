@@ -5,17 +5,17 @@
 // recover after a crash.
 import io
 import lru { Lru }
-import ./catalog { Catalog, WritingTurn }
+import ./catalog { Catalog, WritingTurn, open_region }
 import ./coat { Coat }
 import ./grid { Area, Point, RegionId, Slot, region_side }
 import ./history { Entry }
+import ./lost_ground { Stakes }
 import ./map_folder
 import ./patch { Patch }
 import ./picture { Picture }
 import ./region { Damaged, Region }
 import ./stroke { Stroke }
 import ./stroke_file { Writer }
-import ./tiles { blank }
 
 // A fill may cross more regions than a process can have files open.
 const max_open_regions = 128
@@ -29,7 +29,6 @@ pub type Outcome =
 data Changes {
   before: Map<Slot, Patch> = Map(),  // A lost patch has no entry here.
   after: Map<Slot, Patch> = Map(),
-  given_up: Damaged? = none,  // The first lost patch.
 }
 
 pub fn apply(path: Path, stroke: Stroke) -> Outcome {
@@ -49,7 +48,7 @@ pub fn apply(path: Path, stroke: Stroke) -> Outcome {
 
   // It stages nothing but the patches that it has just found to differ in that region.
   claim before WritingTurn.stage(_, region, staged) {
-    last changed_patches(compared, _, _, _) returned changes
+    last changed_patches(compared, _, _) returned changes
       and identical(compared, region)
       and identical(changes.after, staged)
   }
@@ -83,10 +82,8 @@ pub fn apply(path: Path, stroke: Stroke) -> Outcome {
       and every cell: Point { cell.patch().region() != id or erases(stroke, cell) }
   }
 
-  // The same goes for a patch, since `changed_patches` is asked about this stroke and that region.
-  claim before changed_patches(region, id, asked, _) {
-    region.id == id and identical(asked, stroke)
-  }
+  // The same goes for a patch, since `changed_patches` is asked about this stroke.
+  claim before changed_patches(_, _, asked) { identical(asked.stroke, stroke) }
 
   // Before it commits, it has staged or given up every region that a coat reaches.
   claim before WritingTurn.commit(_) {
@@ -101,34 +98,28 @@ pub fn apply(path: Path, stroke: Stroke) -> Outcome {
   _ = stroke.footprint()  // A stroke that's too large is refused without waiting for a turn.
   var turn = catalog.begin_writing(folder)
   coats = lay_out(folder, turn.catalog, stroke)
-  if stroke is :block(tile, _) and tile == blank {
-    fail_if_paint_is_at_stake(folder, turn.catalog, stroke, coats)
-  }
+  lost_ground.check_ahead(folder, turn.catalog, stroke, coats)
 
   var file = turn.next_stroke_file()
   var patch_count = 0, region_count = 0, bounds: Area? = none
-  var given_up: Damaged? = none, has_changed_readable = false
+  var stakes = Stakes(stroke)
   reached = Set.of(coats.flat_map(coat => coat.masks.keys()))
   for id in reached {
     invariant every other in reached {
       _rest.has(other) or has_staged(other) or has_given_up(other)
     }
 
-    region = open_region(folder, turn.catalog, id) catch Damaged(damage) {
-      if not stroke.gives_up(id.area()) { fail damage }
+    region = stakes.open_region(folder, turn.catalog, id) else {
       turn.give_up(id)
-      given_up = given_up else damage
       patch_count += region_side * region_side
       region_count += 1
       continue
     }
 
-    changes = changed_patches(region, id, stroke, coats)
+    changes = changed_patches(region, coats, edit stakes)
     if changes.after.is_empty() { continue }
     turn.stage(region, changes.after)
     file.add(id, changes.before, changes.after)
-    given_up = given_up else changes.given_up
-    if not changes.before.is_empty() { has_changed_readable = true }
     bounds = changes.stretch(bounds, id)
     patch_count += changes.after.size
     region_count += 1
@@ -136,12 +127,12 @@ pub fn apply(path: Path, stroke: Stroke) -> Outcome {
 
   if region_count == 0 { return :unchanged }
 
-  // A failing disk may have lost ground since the look ahead.
-  if has_changed_readable and given_up is some(damage) { fail damage }
+  // A failing disk may have lost ground since the check ahead.
+  stakes.fail_if_paint_is_at_stake()
 
   (number, index) = (file.number, file.finish())
   var entry: Entry? = none
-  if given_up is none {
+  if stakes.first_loss is none {
     area = bounds else panic("a cell has changed")
     entry = Entry {
       number,
@@ -158,33 +149,6 @@ pub fn apply(path: Path, stroke: Stroke) -> Outcome {
   turn.commit()
   if entry is none { return :gave_up(number, patch_count, region_count) }
   :landed(number, patch_count, region_count)
-}
-
-// Giving ground up can't be undone, so an eraser may not do that and also erase readable paint.
-// This looks ahead of the stroke's writes, so that a refusal leaves every file as it was.
-fn fail_if_paint_is_at_stake(folder: io.Folder, committed: Catalog, eraser: Stroke, coats: [Coat]) {
-  var given_up: Damaged? = none, erases_paint = false
-  for coat in coats {
-    for id, masks in coat.masks {
-      region = open_region(folder, committed, id) catch Damaged(damage) {
-        if not eraser.gives_up(damage.ground) { fail damage }
-        given_up = given_up else damage
-        continue
-      }
-
-      for slot, mask in masks {
-        patch = region.patch(slot) catch Damaged(damage) {
-          if not eraser.gives_up(damage.ground) { fail damage }
-          given_up = given_up else damage
-          continue
-        }
-
-        erases_paint = erases_paint or patch.has_paint_under(mask)
-      }
-    }
-  }
-
-  if erases_paint and given_up is some(damage) { fail damage }
 }
 
 // The smallest rectangle around `bounds` and the cells that changed.
@@ -208,9 +172,8 @@ spec fn is_next(file: Writer) -> Bool {
 
 // The region's changes have been worked out, and were staged and kept unless there were none.
 spec fn has_staged(id: RegionId) -> Bool {
-  any changed_patches(region, changed_id, _, _) returned changes {
+  any changed_patches(region, _, _) returned changes {
     region.id == id
-      and changed_id == id
       and (changes.after.is_empty()
         or (any WritingTurn.stage(_, target, staged) returned _ {
           target.id == id and identical(staged, changes.after)
@@ -247,7 +210,7 @@ fn lay_out(folder: io.Folder, committed: Catalog, stroke: Stroke) -> List<Coat> 
   })
 }
 
-fn changed_patches(region: Region, id: RegionId, stroke: Stroke, coats: [Coat]) -> Changes {
+fn changed_patches(region: Region, coats: [Coat], edit stakes: Stakes) -> Changes {
   // A patch is rewritten only if it differs from the one that's saved, or is lost and made blank.
   claim if succeeds {
     every slot, changed in result.after {
@@ -275,17 +238,17 @@ fn changed_patches(region: Region, id: RegionId, stroke: Stroke, coats: [Coat]) 
   // It gets past a patch that it can't read only if that's damage, and it erases every cell there.
   claim if succeeds {
     every Region.patch(_, slot) failed problem {
-      problem is Damaged(_)
-        and every cell: Point { cell.patch() != id.patch(slot) or erases(stroke, cell) }
+      problem is Damaged(_) and every cell: Point {
+        cell.patch() != region.id.patch(slot) or erases((old stakes).stroke, cell)
+      }
     }
   }
 
+  id = region.id
   var changes = Changes {}
   for slot in Set.of(coats.flat_map(coat => coat.masks.get(id)?.keys() else [])) {
-    before = region.patch(slot) catch Damaged(damage) {
-      if not stroke.gives_up(id.patch(slot).area()) { fail damage }
+    before = stakes.read_patch(region, slot) else {
       changes.after[slot] = Patch.blank()
-      changes.given_up = changes.given_up else damage
       continue
     }
 
@@ -294,6 +257,7 @@ fn changed_patches(region: Region, id: RegionId, stroke: Stroke, coats: [Coat]) 
     if after == before { continue }
     changes.before[slot] = before
     changes.after[slot] = after
+    stakes.note_readable_change()
   }
 
   changes
@@ -313,20 +277,4 @@ pub fn picture_of(path: Path, area: Area) -> Picture {
   }
 
   picture
-}
-
-pub fn open_region(folder: io.Folder, committed: Catalog, id: RegionId) -> Region {
-  from folder
-  claim if succeeds {
-    identical(result.folder, folder)
-      and result.id == id
-      and result.head == committed.regions.get(id)
-  }
-
-  head = committed.regions.get(id) else return Region.empty(folder, id, generation: 0)
-  region = Region.open(folder, id, head)
-
-  // A file that's cut short is all lost, even the patches that it still has.
-  _ = region.file_size()
-  region
 }

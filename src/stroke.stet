@@ -39,9 +39,14 @@ pub fn Stroke.footprint(self) -> Footprint {
   footprint
 }
 
+// Its area, if it's a blank block.
+pub fn Stroke.erased_block(self) -> Area? {
+  if self is :block(tile, area) and tile == blank { area } else { none }
+}
+
 // Lost ground is given up only by a blank block that covers all of it.
 pub fn Stroke.gives_up(self, ground: Area) -> Bool {
-  self is :block(tile, area) and tile == blank and area.covers(ground)
+  @erased_block() is some(area) and area.covers(ground)
 }
 
 // The stroke's coats, which don't overlap. Only a fill reads the map's cells.

@@ -1,12 +1,11 @@
 // Undo and redo. They stage the patches that the strokes' files have kept, just as a stroke stages
 // its own, and commit those and the history by one new catalog.
-import ./catalog { WritingTurn }
+import ./catalog { WritingTurn, open_region }
 import ./grid { Slot }
 import ./history { Direction, Entry }
 import ./map_folder
 import ./patch { Patch }
 import ./region { Region }
-import ./store { open_region }
 import ./stroke_file { Side, StrokeFile }
 
 // Returns the strokes in the order that they were undone or redone.
