@@ -13,7 +13,7 @@ import ./lost_ground { Stakes }
 import ./map_folder
 import ./patch { Patch }
 import ./picture { Picture }
-import ./region { Damaged, Region }
+import ./region { Blob, Damaged, Region }
 import ./stroke { Stroke }
 import ./stroke_file { Writer }
 
@@ -100,19 +100,19 @@ pub fn apply(path: Path, stroke: Stroke) -> Outcome {
   coats = lay_out(folder, turn.catalog, stroke)
   lost_ground.check_ahead(folder, turn.catalog, stroke, coats)
 
-  var file = turn.next_stroke_file()
-  var patch_count = 0, region_count = 0, bounds: Area? = none
-  var stakes = Stakes(stroke)
+  var file = turn.next_stroke_file(), stakes = Stakes(stroke), tally = Tally {}
   reached = Set.of(coats.flat_map(coat => coat.masks.keys()))
   for id in reached {
     invariant every other in reached {
       _rest.has(other) or has_staged(other) or has_given_up(other)
     }
 
+    invariant stakes.changes_readable_paint
+      or every Writer.add(_, _, before, _) returned _ { before.is_empty() }
+
     region = stakes.open_region(folder, turn.catalog, id) else {
       turn.give_up(id)
-      patch_count += region_side * region_side
-      region_count += 1
+      tally.add_lost_region()
       continue
     }
 
@@ -120,46 +120,18 @@ pub fn apply(path: Path, stroke: Stroke) -> Outcome {
     if changes.after.is_empty() { continue }
     turn.stage(region, changes.after)
     file.add(id, changes.before, changes.after)
-    bounds = changes.stretch(bounds, id)
-    patch_count += changes.after.size
-    region_count += 1
+    tally.add(id, changes)
   }
 
-  if region_count == 0 { return :unchanged }
-
-  // A failing disk may have lost ground since the check ahead.
-  stakes.fail_if_paint_is_at_stake()
+  if tally.regions == 0 { return :unchanged }
+  stakes.fail_if_paint_is_at_stake()  // A failing disk may have lost ground since the check ahead.
 
   (number, index) = (file.number, file.finish())
-  var entry: Entry? = none
-  if stakes.first_loss is none {
-    area = bounds else panic("a cell has changed")
-    entry = Entry {
-      number,
-      word: stroke.word(),
-      top_left: area.top_left(),
-      bottom_right: area.bottom_right(),
-      patches: patch_count,
-      regions: region_count,
-      index,
-    }
-  }
-
+  entry = if stakes.first_loss is none { some(tally.entry(number, stroke, index)) } else { none }
   turn.count_stroke(entry)
   turn.commit()
-  if entry is none { return :gave_up(number, patch_count, region_count) }
-  :landed(number, patch_count, region_count)
-}
-
-// The smallest rectangle around `bounds` and the cells that changed.
-fn Changes.stretch(self, bounds: Area?, id: RegionId) -> Area? {
-  var stretched = bounds
-  for slot, before in @before {
-    corner = id.patch(slot).area().top_left()
-    if before.differences(@after[slot], corner) is some(area) { stretched = area.join(stretched) }
-  }
-
-  stretched
+  if entry is none { return :gave_up(number, tally.patches, tally.regions) }
+  :landed(number, tally.patches, tally.regions)
 }
 
 spec fn is_next(file: Writer) -> Bool {
@@ -244,6 +216,10 @@ fn changed_patches(region: Region, coats: [Coat], edit stakes: Stakes) -> Change
     }
   }
 
+  // The stakes are told of any change to a readable patch.
+  claim if succeeds { result.before.is_empty() or stakes.changes_readable_paint }
+  claim if (old stakes).changes_readable_paint { stakes.changes_readable_paint }
+
   id = region.id
   var changes = Changes {}
   for slot in Set.of(coats.flat_map(coat => coat.masks.get(id)?.keys() else [])) {
@@ -261,6 +237,43 @@ fn changed_patches(region: Region, coats: [Coat], edit stakes: Stakes) -> Change
   }
 
   changes
+}
+
+// How much a stroke has changed so far.
+data Tally {
+  patches: Size = 0,
+  regions: Size = 0,
+  bounds: Area? = none,  // The smallest rectangle around the readable cells that changed.
+}
+
+fn Tally.add(edit self, id: RegionId, changes: Changes) {
+  @patches += changes.after.size
+  @regions += 1
+  for slot, before in changes.before {
+    corner = id.patch(slot).area().top_left()
+    if before.differences(changes.after[slot], corner) is some(area) {
+      @bounds = area.join(@bounds)
+    }
+  }
+}
+
+fn Tally.add_lost_region(edit self) {
+  @patches += region_side * region_side
+  @regions += 1
+}
+
+// The history's entry for a stroke that gave no ground up.
+fn Tally.entry(self, number: Size, stroke: Stroke, index: Blob) -> Entry {
+  bounds = @bounds else panic("a cell has changed")
+  Entry {
+    number,
+    word: stroke.word(),
+    top_left: bounds.top_left(),
+    bottom_right: bounds.bottom_right(),
+    patches: @patches,
+    regions: @regions,
+    index,
+  }
 }
 
 // The lock is released on return, so that a slow printer doesn't hold up the game.
