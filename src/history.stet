@@ -1,7 +1,7 @@
 // The strokes that are kept, and which of them have been undone. Their cells are in their files.
 import bytes { Bytes }
+import ./blob { Blob }
 import ./grid { Point }
-import ./region { Blob }
 
 const max_kept = 100
 

@@ -3,16 +3,12 @@
 part region_contents
 
 import bytes { Bytes }
-import crc
 import file_details
 import io
+import ./blob { Blob, read_blob }
 import ./grid { Area, RegionId, Slot }
 import ./patch { Patch }
 import ./space { Extent, Space }
-
-// Some bytes in a file. Their checksum is kept by whatever points to them, so stale bytes are
-// caught as well as damaged ones.
-pub data Blob { extent: Extent, checksum: u32 }
 
 // A blank patch has no entry.
 data Directory { patches: Map<Slot, Blob> }
@@ -212,19 +208,6 @@ pub fn Region.patches(self) -> Map<Slot, Patch> {
   }
 
   patches
-}
-
-// Returns none if it's damaged.
-pub fn read_blob(file: io.File, blob: Blob) -> List<u8>? {
-  claim if succeeds and result is some(contents) { crc.crc32c(0, contents) == blob.checksum }
-  claim every saved: List<u8> {
-    if succeeds and result is some(contents) and io.holds(file.name, saved) {
-      blob.is_intact_in(saved) and contents == blob.bytes_in(saved)
-    }
-  }
-
-  contents = try file.read_exact(blob.extent.at, blob.extent.size)
-  if crc.crc32c(0, contents) == blob.checksum { contents } else { none }
 }
 
 fn Region.vacant_space(self) -> Space {
@@ -510,5 +493,5 @@ spec fn is_copy(name: Str) -> Bool {
 fn write_blob(file: io.File, edit space: Space, contents: [u8]) -> Blob {
   extent = space.allocate(contents.size)
   file.write_at(extent.at, contents)
-  Blob { extent, checksum: crc.crc32c(0, contents) }
+  Blob.of(contents, extent)
 }

@@ -26,15 +26,6 @@ spec fn has_patch(file: [u8], patches: Map<Slot, Blob>, slot: Slot, patch: Patch
   blob.is_intact_in(file) and patch.is_packed_as(blob.bytes_in(file))
 }
 
-spec fn Blob.is_intact_in(self, file: [u8]) -> Bool {
-  @bytes_in(file).size == @extent.size and crc.crc32c_of(0, @bytes_in(file)) == @checksum
-}
-
-spec fn Blob.bytes_in(self, file: [u8]) -> [u8] {
-  end = @extent.at + @extent.size
-  if end <= file.size { file[@extent.at..end] } else { [] }
-}
-
 // The region's directory is the one that its head leads to in the file, if that leads to any.
 pub spec fn Region.was_read_from(self, file: [u8]) -> Bool {
   head = @head else return true

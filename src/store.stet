@@ -5,6 +5,7 @@
 // recover after a crash.
 import io
 import lru { Lru }
+import ./blob { Blob }
 import ./catalog { Catalog, WritingTurn, open_region }
 import ./coat { Coat }
 import ./grid { Area, Point, RegionId, Slot, region_side }
@@ -13,7 +14,7 @@ import ./lost_ground { Stakes }
 import ./map_folder
 import ./patch { Patch }
 import ./picture { Picture }
-import ./region { Blob, Damaged, Region }
+import ./region { Damaged, Region }
 import ./stroke { Stroke }
 import ./stroke_file { Writer }
 

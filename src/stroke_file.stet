@@ -4,11 +4,10 @@
 // It holds each region's patches in turn, and then an index of them. Only the history says where
 // the index is.
 import bytes { Bytes }
-import crc
 import io
+import ./blob { Blob, read_blob }
 import ./grid { RegionId, Slot }
 import ./patch { Patch }
-import ./region { Blob, read_blob }
 import ./space { Extent }
 
 pub type Side = before | after
@@ -121,7 +120,7 @@ fn Writer.append(edit self, contents: [u8]) -> Blob {
   file = @file else panic("it has just been made")
   extent = Extent { at: file.size(), size: contents.size }
   file.add(contents)
-  Blob { extent, checksum: crc.crc32c(0, contents) }
+  Blob.of(contents, extent)
 }
 
 fn encode(patches: Map<Slot, Patch>) -> List<u8> { bytes.encode(pack(patches)) }
