@@ -11,7 +11,9 @@ import ./grid { RegionId, Slot }
 import ./history { Direction, Entry, History }
 import ./map_folder { FolderError }
 import ./patch { Patch }
+import ./permissions
 import ./region { Head, Region }
+import ./region_file
 import ./stroke_file { Writer }
 
 const file_name = "catalog"
@@ -161,7 +163,7 @@ fn Catalog.fail_if_linked(self, folder: io.Folder) {
     name = entry.name.utf8_lossy()
     if entry.event is :failed(reason) { fail folder.error(name, reason) }
     if entry.event is :found(:link)
-        and region.parse_file_name(name) is some((id, generation))
+        and region_file.parse_file_name(name) is some((id, generation))
         and @regions.get(id)?.generation == generation {
       fail folder.error(name, :link)
     }
@@ -217,7 +219,7 @@ pub fn WritingTurn.give_up(edit self, id: RegionId) {
   }
 
   if @catalog.regions.get(id) is some(head) {
-    region.fail_if_protected(@folder, id, head.generation)
+    permissions.fail_if_protected(@folder, region_file.file_name(id, head.generation))
   }
 
   @draft.set_head(id, none)

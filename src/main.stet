@@ -9,7 +9,9 @@ import ./forget
 import ./grid { Area }
 import ./history { CantForget, Direction, History, TooFew }
 import ./map_folder { FolderError }
+import ./permissions
 import ./region
+import ./region_file
 import ./store
 import ./stroke { Stroke }
 import ./stroke_file
@@ -24,8 +26,8 @@ claim never uses files except [
   io.Folder.lock,
   io.Folder.sync,
   region.Region.stage,
-  region.fail_if_protected,
-  region.remove_file,
+  permissions.fail_if_protected,
+  region_file.remove_file,
   stroke_file.Writer.add,
   stroke_file.Writer.finish,
   stroke_file.remove_file,
@@ -49,14 +51,14 @@ claim before region.Region.stage(_, _) inside store.apply, tidy.tidy, undo.trave
   catalog.commit never failed
 }
 
-claim before region.remove_file(_, _, _) inside tidy.tidy { catalog.commit never failed }
+claim before region_file.remove_file(_, _, _) inside tidy.tidy { catalog.commit never failed }
 
 claim before stroke_file.remove_file(_, _) inside store.apply, tidy.tidy {
   catalog.commit never failed
 }
 
 // A file is removed only once the catalog that has no need of it is known to be durable.
-claim before region.remove_file(_, _, _) inside tidy.tidy { catalog.begin_writing returned _ }
+claim before region_file.remove_file(_, _, _) inside tidy.tidy { catalog.begin_writing returned _ }
 
 claim before stroke_file.remove_file(_, _) inside store.apply, tidy.tidy {
   catalog.begin_writing returned _

@@ -8,7 +8,6 @@ import ./helpers { at, link_copy, paint_regions, printed, tidied_columns }
 import ./history { Direction }
 import ./map_folder
 import ./model { Game, Ink }
-import ./region { CantKeepAccess }
 import ./store
 import ./stroke { Stroke }
 import ./tidy

@@ -8,6 +8,8 @@ import io
 import ./blob { Blob, read_blob }
 import ./grid { Area, RegionId, Slot }
 import ./patch { Patch }
+import ./permissions
+import ./region_file { file_name, unused_generation }
 import ./space { Extent, Space }
 
 // A blank patch has no entry.
@@ -37,15 +39,6 @@ pub Damaged is Shown {
   }
 }
 
-pub data CantKeepAccess { file: Text }
-
-pub CantKeepAccess is Shown {
-  fn text(self) -> LogLine {
-    denial = io.Error { path: @file, reason: :denied }
-    "{denial}; a copy couldn't keep its mode and group, so it's left as it is"
-  }
-}
-
 // One file of a region, as a head describes it. A file that's yet to be written has no head, and
 // nothing in it is live.
 pub type Region {
@@ -61,52 +54,6 @@ pub type Region {
   } else {
     @file is none and @directory.patches.is_empty()
   }
-
-fn file_name(id: RegionId, generation: Size) -> Text { "region.{id.x}.{id.y}.{generation}" }
-
-// Accepts only the exact spelling that `file_name` gives, so nobody's own file is taken for one.
-pub fn parse_file_name(name: Str) -> (RegionId, Size)? {
-  [_, x, y, number] = name.split('.').list() else return none
-  id = RegionId { x: try x.to_int(), y: try y.to_int() }
-  generation = try Size.of(try number.to_int())
-  if file_name(id, generation) == name { (id, generation) } else { none }
-}
-
-// No two regions or generations share a file.
-pub proof fn each_file_has_its_own_name(
-  a: RegionId,
-  b: RegionId,
-  a_generation: Size,
-  b_generation: Size,
-) {
-  claim if file_name(a, a_generation) == file_name(b, b_generation) {
-    a == b and a_generation == b_generation
-  }
-}
-
-// This needs no sync, since a file that a power cut brings back is only a leftover.
-pub fn remove_file(folder: io.Folder, id: RegionId, generation: Size) {
-  claim before io.Folder.remove(from, removed, _) {
-    identical(from, folder) and removed == file_name(id, generation)
-  }
-
-  claim never uses files except [io.Folder.remove]
-
-  folder.remove(file_name(id, generation), durable: false)
-}
-
-// Fails if the file is there, and this user may not write it.
-pub fn fail_if_protected(folder: io.Folder, id: RegionId, generation: Size) {
-  claim before io.Folder.open_to_write(_, _, create, _, _) { not create }
-  claim never uses files except [io.Folder.open_to_write]
-
-  _ = folder.open_to_write(
-    file_name(id, generation),
-    create: false,
-  ) catch io.Error { reason: :missing, .. } {
-    return
-  }
-}
 
 pub fn Region.empty(folder: io.Folder, id: RegionId, generation: Size) -> Region {
   Region { folder, id, generation, head: none, file: none, directory: Directory { patches: Map() } }
@@ -277,8 +224,8 @@ pub fn Region.stage(take self, changes: Map<Slot, Patch>) -> Head? {
 
   claim before io.File.write_at(file, _, _) { (old self).is_named(file.name) or is_copy(file.name) }
   claim before io.File.resize(file, _) { (old self).is_named(file.name) or is_copy(file.name) }
-  claim before Region.copy_file(_, original) { (old self).is_named(original.name) }
-  claim never uses io.File.add except [Region.copy_file]
+  claim before Region.copy_linked_file(_, linked) { (old self).is_named(linked.name) }
+  claim never uses io.File.add except [Region.copy_linked_file]
 
   // It removes only a file that it has just created.
   claim before io.Folder.remove(from, removed, _) {
@@ -368,13 +315,18 @@ pub fn Region.stage(take self, changes: Map<Slot, Patch>) -> Head? {
 
   var space = @vacant_space()
   var file = if @head is none and @generation > 0 {
-    @start_copy(of: @generation - 1, generation: @generation)  // It's being tidied.
+    // It's being tidied.
+    permissions.open_replacement(
+      @folder,
+      file_name(@id, @generation),
+      replaced: file_name(@id, @generation - 1),
+    )
   } else {
     @folder.open_to_write(file_name(@id, @generation), create: @file is none)
   }
 
   var generation = @generation
-  if file_details.metadata_of(file).links > 1 { (file, generation) = @copy_file(file) }
+  if file_details.metadata_of(file).links > 1 { (file, generation) = @copy_linked_file(file) }
   prove file.name == @folder.name_of(file_name(@id, generation))
 
   // If an earlier run's sync failed, the blocks that it added may lose whatever is written to them
@@ -414,25 +366,25 @@ pub fn Region.stage(take self, changes: Map<Slot, Patch>) -> Head? {
 // Blanking a region writes nothing, but is denied as any other change is. And undoing it will start
 // again at generation 0, in any file that's left there, so that has to be fit for writing too.
 fn Region.fail_if_unerasable(self) {
-  fail_if_protected(@folder, @id, @generation)
-  if @generation > 0 { fail_if_protected(@folder, @id, 0) }
+  first_name = file_name(@id, 0)
+  permissions.fail_if_protected(@folder, file_name(@id, @generation))
+  if @generation > 0 { permissions.fail_if_protected(@folder, first_name) }
 
-  // If that one has a second name, the undo will have to copy it, so try an empty copy now.
-  if file_details.metadata_in(@folder, file_name(@id, 0)) is some(first) and first.links > 1 {
-    trial = @unused_generation()
-    @create_like(0, trial)
-    @folder.remove(file_name(@id, trial), durable: false)
+  // If that one has a second name, the undo will have to copy it.
+  if file_details.metadata_in(@folder, first_name) is some(first) and first.links > 1 {
+    trial = file_name(@id, unused_generation(@folder, @id, after: @generation))
+    permissions.fail_if_irreplaceable(@folder, first_name, trial)
   }
 }
 
 // Copies the live part of the region's file to a later generation, with the same permissions. The
 // bytes aren't unpacked, so a damaged patch doesn't stop it.
-fn Region.copy_file(self, original: io.File) -> (io.File, Size) {
+fn Region.copy_linked_file(self, linked: io.File) -> (io.File, Size) {
   // The copy starts with every live patch and the directory, each in its old place.
   claim io.File.add.calls.size <= 1
   claim before io.File.add(file, _) { was_created(file) }
   claim every saved: List<u8> {
-    if succeeds and io.holds(original.name, saved) {
+    if succeeds and io.holds(linked.name, saved) {
       any io.File.add(file, copied) returned _ {
         file.name == result.0.name
           and saved.starts_with(copied)
@@ -446,48 +398,16 @@ fn Region.copy_file(self, original: io.File) -> (io.File, Size) {
   // Its name is synced, as it is for any new file.
   claim before io.Folder.open_to_write(_, _, create, _, durable) { create and durable }
 
-  live = original.read_exact(0, @vacant_space().end) else fail lost_region(original, @id)
-  generation = @unused_generation()
-  file = @start_copy(of: @generation, generation: generation)
+  live = linked.read_exact(0, @vacant_space().end) else fail lost_region(linked, @id)
+  generation = unused_generation(@folder, @id, after: @generation)
+  replaced = file_name(@id, @generation)
+  file = permissions.open_replacement(@folder, file_name(@id, generation), replaced)
   file.add(live)
   (file, generation)
 }
 
-// The first later generation that has no file.
-fn Region.unused_generation(self) -> Size {
-  claim if succeeds { result > @generation }
-
-  var generation: Size = @generation + 1
-  while @folder.exists(file_name(@id, generation)) { generation += 1 }
-  generation
-}
-
-// Creates the file that will replace an earlier generation's, and opens it. The copy of a
-// write-protected file can't be opened, and it's the original that the user needs to hear about.
-fn Region.start_copy(self, of: Size, generation: Size) -> io.File {
-  claim if succeeds { result.name == @folder.name_of(file_name(@id, generation)) }
-
-  @create_like(of, generation)
-  @folder.open_to_write(file_name(@id, generation)) catch io.Error { reason: :denied, .. } {
-    @folder.remove(file_name(@id, generation), durable: false)
-    fail @folder.error(file_name(@id, of), :denied)
-  }
-}
-
-// Creates an empty file with the permissions and group of another generation's, and with its owner
-// too if this is root. Someone outside that group can't, and then no file is left.
-fn Region.create_like(self, original: Size, generation: Size) {
-  (from, to) = (file_name(@id, original), file_name(@id, generation))
-  made = file_details.metadata_of(@folder.create_new(to, replacing: from))
-  wanted = file_details.metadata_in(@folder, from) else fail @folder.error(from, :missing)
-  if made.group == wanted.group and (made.mode & 0o777) == (wanted.mode & 0o777) { return }
-
-  @folder.remove(to, durable: false)
-  fail CantKeepAccess { file: @folder.name_of(from) }
-}
-
 spec fn is_copy(name: Str) -> Bool {
-  any Region.copy_file(_, _) returned copied { copied.0.name == name }
+  any Region.copy_linked_file(_, _) returned copied { copied.0.name == name }
 }
 
 fn write_blob(file: io.File, edit space: Space, contents: [u8]) -> Blob {

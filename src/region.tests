@@ -2,7 +2,7 @@ import ./helpers { disk_with_folder }
 import ./map_folder
 
 const id = RegionId { x: -2, y: 3 }
-const region_file = "map/region.-2.3.0"
+const path = "map/region.-2.3.0"
 
 with Fs, Disk, FileInfo, FileControl = disk_with_folder()
 
@@ -50,7 +50,7 @@ test "the old and the new region are both whole after a change is staged" (chang
 test "a replaced patch's space is used again, once its replacement is committed" {
   var head: Head? = none
   for turn in 0..20 { head = stage_one(head, 7, u32(0x5555_5555) << (turn % 2)) }
-  expect 2 * 1024 < io.read(region_file).size < 3 * 1024
+  expect 2 * 1024 < io.read(path).size < 3 * 1024
 }
 
 test "only the changed patch and the directory are written" {
@@ -72,11 +72,11 @@ fn first_patch(head: Head) -> Patch {
 
 test "damage to any byte is reported, and so is a file that's cut short" {
   head = try stage_one(none, 0, 1)
-  saved = io.read(region_file)
+  saved = io.read(path)
   expect head.live_bytes == saved.size
   for at in 0..saved.size {
     for damaged in [concat([saved[..at], [saved[at] ^ 1], saved[at + 1..]]), copy saved[..at]] {
-      io.save(region_file, damaged)
+      io.save(path, damaged)
       expect first_patch(head) fails Damaged { .. }
     }
   }

@@ -6,6 +6,7 @@ import ./grid { RegionId, Slot }
 import ./map_folder
 import ./patch { Patch }
 import ./region { Region }
+import ./region_file
 import ./stroke_file
 
 // Each commit writes the whole catalog, so a long list of regions is tidied in this many batches.
@@ -66,7 +67,7 @@ pub fn tidy(path: Path, min_waste: Size, limit: Size? = none) -> Report {
   }
 
   // Nor does it remove one, since leftovers are all that it removes.
-  claim never uses region.remove_file except [remove_leftovers]
+  claim never uses region_file.remove_file except [remove_leftovers]
   claim never uses stroke_file.remove_file except [remove_forgotten_strokes]
 
   // It leaves the history as it is.
@@ -177,15 +178,15 @@ spec fn has_read(file: [u8]) -> Bool {
 // A leftover comes from tidying, from a stroke that was cut short, or from erasing a whole region.
 fn remove_leftovers(turn: WritingTurn) -> Int {
   // A file that the catalog names is never removed.
-  claim before region.remove_file(folder, id, generation) {
+  claim before region_file.remove_file(folder, id, generation) {
     identical(folder, turn.folder) and not turn.catalog.names(id, generation)
   }
 
   var removed = 0
   for name in turn.folder.list_names() {
-    (id, generation) = region.parse_file_name(name) else continue
+    (id, generation) = region_file.parse_file_name(name) else continue
     if turn.catalog.regions.get(id)?.generation == generation { continue }
-    region.remove_file(turn.folder, id, generation)
+    region_file.remove_file(turn.folder, id, generation)
     removed += 1
   }
 
