@@ -69,7 +69,7 @@ pub fn open_region(folder: io.Folder, committed: Catalog, id: RegionId) -> Regio
       and result.head == committed.regions.get(id)
   }
 
-  head = committed.regions.get(id) else return Region.empty(folder, id, generation: 0)
+  head = committed.regions.get(id) else return Region.empty(folder, id)
   region = Region.open(folder, id, head)
 
   // A file that's cut short is all lost, even the patches that it still has.

@@ -17,7 +17,7 @@ fn region_at(folder: io.Folder, head: Head?) -> Region {
   if head is some(committed) {
     Region.open(folder, id, committed)
   } else {
-    Region.empty(folder, id, 0)
+    Region.empty(folder, id)
   }
 }
 

@@ -167,7 +167,7 @@ fn copy_region(edit turn: WritingTurn, id: RegionId) {
 
   head = turn.catalog.regions[id]
   patches = Region.open(turn.folder, id, head).patches()
-  turn.stage(Region.empty(turn.folder, id, head.generation + 1), patches)
+  turn.stage(Region.replacement(turn.folder, id, head), patches)
 }
 
 // All that was read from the opened region agrees with these bytes.
