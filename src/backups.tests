@@ -2,12 +2,12 @@
 import file_details
 import io
 import system { FakeDisk }
-import ./catalog
 import ./forget
 import ./grid { Area, Point }
 import ./helpers { at, link_copy, printed, snapshot }
 import ./history { CantForget, Direction, TooFew }
 import ./model { Game, Ink }
+import ./new_map
 import ./region
 import ./store
 import ./stroke { Stroke }
@@ -18,7 +18,7 @@ with Fs, Disk, FileInfo, FileControl = FakeDisk.new()
 
 test "painting a map leaves its hard-linked backup as it was" {
   room = Area.between(at(0, 0), at(9, 4))
-  catalog.create("a")
+  new_map.create("a")
   _ = store.apply("a", :room('#', '.', room))
   plain_room = printed("a", room)
   link_copy("a", "b")
@@ -60,7 +60,7 @@ test "whatever is done to one map, its linked copies keep every byte" (steps: St
   floor = Stroke.block('.', row)
   var maps: List<Game> = [Game {}]
   expect maps[0].apply(floor)
-  catalog.create(map_folder(0))
+  new_map.create(map_folder(0))
   _ = store.apply(map_folder(0), floor)
 
   for (choice, step) in [(u8(0), Step.back_up)] + steps {
@@ -90,7 +90,7 @@ test "whatever is done to one map, its linked copies keep every byte" (steps: St
 
 // Paints two patches of one region, and backs the map up.
 fn link_two_patches() {
-  catalog.create("a")
+  new_map.create("a")
   _ = store.apply("a", :line('#', [at(31, 0), at(32, 0)]))
   link_copy("a", "b")
 }

@@ -1,22 +1,23 @@
 // Forgetting strokes is just a new catalog with a shorter history. Tidying removes their files.
-import ./catalog { WritingTurn }
+import ./catalog
 import ./history { History }
 import ./map_folder
+import ./turns { WritingTurn }
 
 // Returns the strokes that were forgotten.
 pub fn oldest(path: Path, count: Int) -> History {
   require count > 0
 
   // It has one turn and one commit, and succeeds just if that does.
-  claim catalog.begin_writing.calls.size <= 1 and catalog.commit.calls.size <= 1
+  claim turns.begin_writing.calls.size <= 1 and catalog.commit.calls.size <= 1
   claim succeeds == (catalog.commit returned _)
 
   // It opens no region and no stroke's file, so neither their size nor their damage can matter.
-  claim never uses files except [map_folder.open, catalog.begin_writing, catalog.commit]
+  claim never uses files except [map_folder.open, turns.begin_writing, catalog.commit]
 
   // No cell changes, and no number is taken. The history loses just the strokes that it returns.
   claim before catalog.commit(_, saved) {
-    any catalog.begin_writing(_) returned turn {
+    any turns.begin_writing(_) returned turn {
       any WritingTurn.forget(_, _) returned forgotten {
         identical(saved.regions, turn.catalog.regions)
           and saved.strokes == turn.catalog.strokes
@@ -33,7 +34,7 @@ pub fn oldest(path: Path, count: Int) -> History {
   }
 
   folder = map_folder.open(path)
-  var turn = catalog.begin_writing(folder)
+  var turn = turns.begin_writing(folder)
   forgotten = turn.forget(count)
   turn.commit()
   forgotten

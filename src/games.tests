@@ -1,16 +1,17 @@
 // Generated games of strokes, undos, redos, forgetting and tidying, compared with a plain history.
 import io
 import system { FakeDisk }
-import ./catalog
 import ./flood { NotEnclosed }
 import ./forget
 import ./grid { Point }
 import ./helpers { printed }
 import ./history { CantForget, Direction, Entry, TooFew }
 import ./model { Game, Sketch, Sketches, sketched_area }
+import ./new_map
 import ./store
 import ./stroke { Stroke }
 import ./tidy
+import ./turns
 import ./undo
 import ./map_folder
 
@@ -67,7 +68,7 @@ fn expect_cells(game: Game) {
 
 fn expect_history(game: Game) {
   folder = map_folder.open("map")
-  turn = catalog.begin_reading(folder)
+  turn = turns.begin_reading(folder)
   history = turn.catalog.intact_history(folder)
   expect turn.catalog.strokes == game.strokes and history.standing == game.standing.size
   expect history.kept.map(entry => describe(entry))
@@ -76,7 +77,7 @@ fn expect_history(game: Game) {
 
 test "any game has a plain history's cells after every move" (opening: Sketches, moves: Moves) {
   set_time_limit(120s)
-  catalog.create("map")
+  new_map.create("map")
   var game = Game {}
   for sketch in opening { draw(edit game, sketch.stroke()) }
   for move in moves {
@@ -96,7 +97,7 @@ test "any game has a plain history's cells after every move" (opening: Sketches,
 
 test "whatever is undone and then forgotten, the strokes that are left give the right cells" {
   (undone, count) = (each(0..=4), each(1..=4))
-  catalog.create("map")
+  new_map.create("map")
   var game = Game {}
 
   // Each stroke has a cell of its own in the same patch, so one that's skipped or comes back shows.
@@ -115,7 +116,7 @@ test "whatever is undone and then forgotten, the strokes that are left give the 
 }
 
 test "a map that's repainted for years stops growing, and keeps its latest 100 strokes" {
-  catalog.create("map")
+  new_map.create("map")
   var game = Game {}, sizes = List<Int>()
   for _ in 0..3 {
     for n in 0..102 {
@@ -140,7 +141,7 @@ test "a map that's repainted for years stops growing, and keeps its latest 100 s
 test "strokes in the furthest corners are listed and undone" {
   (low, high) = (Int.min_value(), Int.max_value())
   corners = [Point { x: high, y: low }, Point { x: low, y: high }]
-  catalog.create("map")
+  new_map.create("map")
   for corner in corners { _ = store.apply("map", :line('#', [corner])) }
   _ = store.apply("map", :line(' ', corners))
   expect undo.travel("map", :undo, 1).map(entry => describe(entry))

@@ -2,10 +2,11 @@
 import file_details
 import io
 import system { FakeDisk, FileKind }
-import ./catalog
 import ./grid { Area, Point }
 import ./map_folder
+import ./new_map
 import ./store
+import ./turns
 
 pub fn at(x: Int, y: Int) -> Point { Point { x, y } }
 
@@ -35,6 +36,11 @@ pub fn link_copy(from: Path, to: Path) {
   io.sync(to)
 }
 
+pub fn new_map_folder() -> io.Folder {
+  new_map.create("map")
+  map_folder.open("map")
+}
+
 // For tests of one kind of file, which need a folder named "map" but never read its catalog.
 pub fn disk_with_folder() -> FakeDisk {
   var disk = FakeDisk.new()
@@ -50,14 +56,14 @@ pub fn add_waste(column: Int, size: Size) {
 
 // Paints a row of regions that waste this many bytes.
 pub fn paint_regions(wastes: [Size]) {
-  catalog.create("map")
+  new_map.create("map")
   _ = store.apply("map", :line('#', List.filled_by(wastes.size, x => Point { x: x * 512, y: 0 })))
   for x, waste in wastes { add_waste(x, waste) }
 }
 
 // The columns of the regions whose copies have been committed, from west to east.
 pub fn tidied_columns() -> List<Int> {
-  turn = catalog.begin_reading(map_folder.open("map"))
+  turn = turns.begin_reading(map_folder.open("map"))
   regions = turn.catalog.regions
   regions.filter_map((id, head) => if head.generation > 0 { id.x } else { none }).sorted()
 }

@@ -9,6 +9,7 @@ import ./forget
 import ./grid { Area }
 import ./history { CantForget, Direction, History, TooFew }
 import ./map_folder { FolderError }
+import ./new_map
 import ./permissions
 import ./region
 import ./region_file
@@ -16,6 +17,7 @@ import ./store
 import ./stroke { Stroke }
 import ./stroke_file
 import ./tidy
+import ./turns
 import ./undo
 
 // The map's files are changed in no other way, so the claims about these calls cover the program.
@@ -35,8 +37,8 @@ claim never uses files except [
 ]
 
 // A map is only written by whoever has its lock.
-claim never uses region.Region.stage except [catalog.WritingTurn.stage]
-claim never uses catalog.commit except [catalog.WritingTurn.commit]
+claim never uses region.Region.stage except [turns.WritingTurn.stage]
+claim never uses catalog.commit except [turns.WritingTurn.commit]
 claim never uses stroke_file.Writer.add except [store.apply]
 claim never uses stroke_file.Writer.finish except [store.apply]
 
@@ -58,10 +60,10 @@ claim before stroke_file.remove_file(_, _) inside store.apply, tidy.tidy {
 }
 
 // A file is removed only once the catalog that has no need of it is known to be durable.
-claim before region_file.remove_file(_, _, _) inside tidy.tidy { catalog.begin_writing returned _ }
+claim before region_file.remove_file(_, _, _) inside tidy.tidy { turns.begin_writing returned _ }
 
 claim before stroke_file.remove_file(_, _) inside store.apply, tidy.tidy {
-  catalog.begin_writing returned _
+  turns.begin_writing returned _
 }
 
 // The exit codes.
@@ -143,7 +145,7 @@ fn run(folder: Path, command: Command) {
   claim never uses io.Folder.open_or_create
 
   match command {
-    :new => catalog.create(folder)
+    :new => new_map.create(folder)
     :paint(name, points) => draw(folder, :line(name.tile, points))
     :block(name, a, b) => draw(folder, :block(name.tile, Area.between(a, b)))
     :room(a, b, tiles) => draw(folder, :room(tiles.wall.tile, tiles.floor.tile, Area.between(a, b)))
@@ -186,7 +188,7 @@ fn show(folder: Path, area: Area) {
 
 fn show_history(path: Path) {
   folder = map_folder.open(path)
-  turn = catalog.begin_reading(folder)
+  turn = turns.begin_reading(folder)
   history = turn.catalog.intact_history(folder)
   _ = take turn  // A slow printer mustn't hold up the game.
   _ = take folder
@@ -210,7 +212,7 @@ fn listing(history: History) -> List<Text> {
 
 fn show_usage(path: Path) {
   folder = map_folder.open(path)
-  turn = catalog.begin_reading(folder)
+  turn = turns.begin_reading(folder)
   (strokes, regions) = (turn.catalog.strokes, tidy.survey(folder, turn.catalog))
   _ = take turn  // A slow printer mustn't hold up the game.
   _ = take folder

@@ -2,15 +2,16 @@
 import file_details
 import io
 import system { FakeDisk }
-import ./catalog
 import ./grid { Area, Point }
 import ./helpers { at, link_copy, paint_regions, printed, tidied_columns }
 import ./history { Direction }
 import ./map_folder
 import ./model { Game, Ink }
+import ./new_map
 import ./store
 import ./stroke { Stroke }
 import ./tidy
+import ./turns
 import ./undo
 
 with Fs, Disk, FileInfo, FileControl = FakeDisk.new()
@@ -18,7 +19,7 @@ with Fs, Disk, FileInfo, FileControl = FakeDisk.new()
 const room = Area.between(Point { x: 0, y: 0 }, Point { x: 4, y: 2 })
 
 fn stamp_room() {
-  catalog.create("map")
+  new_map.create("map")
   _ = store.apply("map", :room('#', '.', room))
 }
 
@@ -117,7 +118,7 @@ fn region_files() -> List<Text> {
 }
 
 fn live_file(x: Int) -> Text? {
-  turn = catalog.begin_reading(map_folder.open("map"))
+  turn = turns.begin_reading(map_folder.open("map"))
   head = try turn.catalog.regions.get(grid.RegionId { x, y: 0 })
   "region.{x}.0.{head.generation}"
 }
@@ -187,7 +188,7 @@ fn chosen_file(choice: u8) -> Text? {
 
 fn play(steps: [Step]) {
   become_player()
-  catalog.create("map")
+  new_map.create("map")
   var game = Game {}
   for tile in "#.".bytes { draw(edit game, :block(tile, row)) }  // So both regions have waste.
   for number, step in steps {
@@ -286,7 +287,7 @@ test "no stroke or tidying changes who may use a file, even if the power fails" 
 
   Disk.restart(Int(changes))
   expect of_catalog.is_that_of("map/catalog")
-  turn = catalog.begin_reading(map_folder.open("map"))
+  turn = turns.begin_reading(map_folder.open("map"))
   for id, head in turn.catalog.regions {
     expect of_regions[id.x].is_that_of("map/region.{id.x}.0.{head.generation}")
   }

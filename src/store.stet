@@ -6,7 +6,7 @@
 import io
 import lru { Lru }
 import ./blob { Blob }
-import ./catalog { Catalog, WritingTurn, open_region }
+import ./catalog { Catalog, open_region }
 import ./coat { Coat }
 import ./grid { Area, Point, RegionId, Slot, region_side }
 import ./history { Entry }
@@ -17,6 +17,7 @@ import ./picture { Picture }
 import ./region { Damaged, Region }
 import ./stroke { Stroke }
 import ./stroke_file { Writer }
+import ./turns { WritingTurn }
 
 // A fill may cross more regions than a process can have files open.
 const max_open_regions = 128
@@ -37,14 +38,14 @@ pub fn apply(path: Path, stroke: Stroke) -> Outcome {
   claim catalog.commit.calls.size <= 1
   claim before catalog.commit(_, _) { Region.stage never failed }
   claim before Region.stage(_, _) {
-    catalog.begin_writing returned _ and catalog.commit never called
+    turns.begin_writing returned _ and catalog.commit never called
   }
 
   // It's said to have landed exactly when that commit succeeded.
   claim if succeeds { (result is not :unchanged) == (catalog.commit returned _) }
 
   // It has one turn, and builds on each region as that turn found it committed.
-  claim catalog.begin_writing.calls.size <= 1
+  claim turns.begin_writing.calls.size <= 1
   claim before WritingTurn.stage(turn, region, _) { turn.has_committed(region) }
 
   // It stages nothing but the patches that it has just found to differ in that region.
@@ -97,7 +98,7 @@ pub fn apply(path: Path, stroke: Stroke) -> Outcome {
 
   folder = map_folder.open(path)
   _ = stroke.footprint()  // A stroke that's too large is refused without waiting for a turn.
-  var turn = catalog.begin_writing(folder)
+  var turn = turns.begin_writing(folder)
   coats = lay_out(folder, turn.catalog, stroke)
   lost_ground.check_ahead(folder, turn.catalog, stroke, coats)
 
@@ -136,7 +137,7 @@ pub fn apply(path: Path, stroke: Stroke) -> Outcome {
 }
 
 spec fn is_next(file: Writer) -> Bool {
-  any catalog.begin_writing(_) returned turn {
+  any turns.begin_writing(_) returned turn {
     identical(file.folder, turn.folder)
       and file.number == turn.catalog.strokes + 1
       and not turn.catalog.keeps(file.number)
@@ -280,7 +281,7 @@ fn Tally.entry(self, number: Size, stroke: Stroke, index: Blob) -> Entry {
 // The lock is released on return, so that a slow printer doesn't hold up the game.
 pub fn picture_of(path: Path, area: Area) -> Picture {
   folder = map_folder.open(path)
-  turn = catalog.begin_reading(folder)
+  turn = turns.begin_reading(folder)
   var picture = Picture(area)
   for id, head in turn.catalog.regions {
     if not area.touches_region(id) { continue }

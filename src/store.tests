@@ -4,6 +4,7 @@ import ./flood { NotEnclosed }
 import ./grid { Point }
 import ./helpers { at, printed }
 import ./model { Model, Sketches, Spot, reach, sketched_area }
+import ./new_map
 
 with Fs, Disk, FileInfo, FileControl = FakeDisk.new()
 
@@ -12,7 +13,7 @@ test "any area of the saved map prints as a plain map's does" (
   a: Spot,
   b: Spot,
 ) {
-  catalog.create("map")
+  new_map.create("map")
   var plain = Model {}
   for sketch in sketches {
     before = copy plain
@@ -35,7 +36,7 @@ fn check_erasing(stroke: Stroke, like: Stroke) {
   var plain = Model {}
   expect plain.apply(ground) and plain.apply(like)
 
-  catalog.create("map")
+  new_map.create("map")
   _ = apply("map", ground)
   _ = apply("map", stroke)
   expect printed("map", sketched_area) == plain.printed(sketched_area)
@@ -71,13 +72,13 @@ test "a blank line of any length erases the paint under it" (
 test "a blank line from one furthest corner to another erases both, and the middle" {
   (low, high) = (Int.min_value(), Int.max_value())
   points = each([at(low, low), at(0, 0), at(high, high)], [at(high, low), at(0, -1), at(low, high)])
-  catalog.create("map")
+  new_map.create("map")
   for point in points { _ = apply("map", :line('#', [point])) }
   expect apply("map", :line(' ', [points[0], points[2]])) == :landed(4, 3, 3)
 }
 
 test "a stroke rewrites only the patches in which a cell changed" {
-  catalog.create("map")
+  new_map.create("map")
   floor = Stroke.block('.', Area.between(at(-40, -40), at(40, 40)))
   expect apply("map", floor) == :landed(1, 16, 4)
   expect apply("map", :line('#', [at(5, 5)])) == :landed(2, 1, 1)
@@ -95,14 +96,14 @@ test "a stroke rewrites only the patches in which a cell changed" {
 test "the furthest corners of the map are saved and printed" {
   (x, y) = (each(Int.min_value(), Int.max_value() - 2), each(Int.min_value(), Int.max_value() - 2))
   area = Area.between(at(x, y), at(x + 2, y + 2))
-  catalog.create("map")
+  new_map.create("map")
   expect apply("map", :room('#', '.', area)) == :landed(1, 1, 1)
   expect printed("map", area) == "###\n#.#\n###\n"
 }
 
 test "a power cut is safe after a run that was killed between its rename and its sync" {
   (ends, area) = ([at(-1, 0), at(0, 0)], Area.between(at(-1, 0), at(0, 0)))
-  catalog.create("map")
+  new_map.create("map")
   _ = apply("map", :line('1', ends))
   first_catalog = io.read("map/catalog")
   _ = apply("map", :line('2', ends))
@@ -121,7 +122,7 @@ test "a power cut is safe after a run that was killed between its rename and its
 
 test "a stroke that's tried again after a failed sync survives a power cut" {
   area = Area.between(at(0, 0), at(511, 511))
-  catalog.create("map")
+  new_map.create("map")
   _ = apply("map", :line('#', [at(0, 0)]))
 
   Disk.syncs_before_failure = 1  // The folder's sync works, and the region's fails.

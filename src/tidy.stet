@@ -1,13 +1,14 @@
 // Gives wasted space back. A region is tidied by copying its live patches to a new file, committing
 // that as a stroke would be, and then removing the old file.
 import io
-import ./catalog { Catalog, WritingTurn }
+import ./catalog { Catalog }
 import ./grid { RegionId, Slot }
 import ./map_folder
 import ./patch { Patch }
 import ./region { Region }
 import ./region_file
 import ./stroke_file
+import ./turns { WritingTurn }
 
 // Each commit writes the whole catalog, so a long list of regions is tidied in this many batches.
 const max_commits = 64
@@ -89,7 +90,7 @@ pub fn tidy(path: Path, min_waste: Size, limit: Size? = none) -> Report {
 
   // They're chosen from all of the committed regions.
   claim before survey(surveyed, committed) {
-    any catalog.begin_writing(_) returned turn {
+    any turns.begin_writing(_) returned turn {
       identical(surveyed, turn.folder) and identical(committed, turn.catalog)
     }
   }
@@ -102,7 +103,7 @@ pub fn tidy(path: Path, min_waste: Size, limit: Size? = none) -> Report {
   }
 
   folder = map_folder.open(path)
-  var turn = catalog.begin_writing(folder)
+  var turn = turns.begin_writing(folder)
 
   // The survey fails if a live file is missing or cut short. A leftover may then be the best copy.
   regions = survey(folder, turn.catalog)
@@ -185,7 +186,7 @@ fn remove_leftovers(turn: WritingTurn) -> Int {
   var removed = 0
   for name in turn.folder.list_names() {
     (id, generation) = region_file.parse_file_name(name) else continue
-    if turn.catalog.regions.get(id)?.generation == generation { continue }
+    if turn.catalog.is_live(id, generation) { continue }
     region_file.remove_file(turn.folder, id, generation)
     removed += 1
   }

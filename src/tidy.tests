@@ -3,22 +3,23 @@ import system { FakeDisk }
 import ./grid { Area, Point }
 import ./helpers { add_waste, paint_regions, printed, tidied_columns }
 import ./model { Near, Sketches, sketched_area }
+import ./new_map
 import ./store
 
 with Fs, Disk, FileInfo, FileControl = FakeDisk.new()
 
 fn usages() -> List<Usage> {
   folder = map_folder.open("map")
-  survey(folder, catalog.begin_reading(folder).catalog)
+  survey(folder, turns.begin_reading(folder).catalog)
 }
 
 fn kept_strokes() -> Size {
   folder = map_folder.open("map")
-  catalog.begin_reading(folder).catalog.intact_history(folder).kept.size
+  turns.begin_reading(folder).catalog.intact_history(folder).kept.size
 }
 
 test "tidying changes no cell, and leaves no waste" (first: Sketches, second: Sketches) {
-  catalog.create("map")
+  new_map.create("map")
   for session in [first, second] {
     for sketch in session {
       if sketch is not :fill(_, _) { _ = store.apply("map", sketch.stroke()) }
@@ -36,7 +37,7 @@ test "tidying changes no cell, and leaves no waste" (first: Sketches, second: Sk
 
 test "more regions than there are commits are tidied in batches" {
   (west, east) = (Point { x: 0, y: 0 }, Point { x: 67 * 512 - 1, y: 0 })
-  catalog.create("map")
+  new_map.create("map")
   for tile in "ab".bytes { _ = store.apply("map", :line(tile, [west, east])) }
 
   expect tidy("map", min_waste: 1).tidied.size == 67
@@ -57,7 +58,7 @@ test "wherever tidying is cut short, it has done the most wasteful regions" {
 }
 
 test "tidying that fills the disk has given back the most wasteful region first" {
-  catalog.create("map")
+  new_map.create("map")
   for x, side in [32, 512, 32] {
     corner = Point { x: x * 512, y: 0 }
     area = Area.between(corner, Point { x: corner.x + side - 1, y: side - 1 })
@@ -101,7 +102,7 @@ test "regions are chosen by their waste, and a tie keeps its order" {
 }
 
 test "only region files that the catalog doesn't name are removed, even from a full disk" {
-  catalog.create("map")
+  new_map.create("map")
   _ = store.apply("map", :line('#', [Point { x: 0, y: 0 }]))
   for name in ["notes.txt", "region.0.0.0.bak", "region.00.0.1", "region.0.0", "other.0.0.1"] {
     io.save("map/{name}", "mine")
@@ -115,7 +116,7 @@ test "only region files that the catalog doesn't name are removed, even from a f
 }
 
 test "only the files of strokes that aren't kept are removed, even from a full disk" {
-  catalog.create("map")
+  new_map.create("map")
   for n in 0..103 {
     _ = store.apply("map", :line("ab"[n % 2], [Point { x: 0, y: 0 }]))
   }
@@ -131,7 +132,7 @@ test "only the files of strokes that aren't kept are removed, even from a full d
 }
 
 test "nothing is removed while a live file is missing" {
-  catalog.create("map")
+  new_map.create("map")
   _ = store.apply("map", :line('#', [Point { x: 0, y: 0 }]))
   io.rename("map/region.0.0.0", "map/region.0.0.1")
   expect tidy("map", min_waste: 1) fails region.Damaged { is_missing: true, .. }
@@ -139,7 +140,7 @@ test "nothing is removed while a live file is missing" {
 }
 
 test "a damaged region is reported, and isn't copied under a new checksum" {
-  catalog.create("map")
+  new_map.create("map")
   for tile in "ab".bytes { _ = store.apply("map", :line(tile, [Point { x: 0, y: 0 }])) }
   saved = io.read("map/region.0.0.0")
   io.save("map/region.0.0.0", each(saved.replace("b ", "c "), copy saved[..5]))
@@ -160,7 +161,7 @@ type Column = Int where 0 <= it < 3
 type Dabs = List<(Column, Near)> where 1 <= it.size <= 6
 
 test "however a file is cut short, tidying refuses just when a cell was lost" (dabs: Dabs) {
-  catalog.create("map")
+  new_map.create("map")
   for (column, length) in dabs {
     x = column * 32
     _ = store.apply("map", :line('#', [Point { x, y: 0 }, Point { x, y: length.abs() }]))

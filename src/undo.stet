@@ -1,19 +1,20 @@
 // Undo and redo. They stage the patches that the strokes' files have kept, just as a stroke stages
 // its own, and commit those and the history by one new catalog.
-import ./catalog { WritingTurn, open_region }
+import ./catalog { open_region }
 import ./grid { Slot }
 import ./history { Direction, Entry }
 import ./map_folder
 import ./patch { Patch }
 import ./region { Region }
 import ./stroke_file { Side, StrokeFile }
+import ./turns { WritingTurn }
 
 // Returns the strokes in the order that they were undone or redone.
 pub fn travel(path: Path, direction: Direction, count: Int) -> List<Entry> {
   require count > 0
 
   // It has one turn and one commit, after all of its staging, and succeeds just if that does.
-  claim catalog.begin_writing.calls.size <= 1 and catalog.commit.calls.size <= 1
+  claim turns.begin_writing.calls.size <= 1 and catalog.commit.calls.size <= 1
   claim before Region.stage(_, _) { catalog.commit never called }
   claim before catalog.commit(_, _) { Region.stage never failed }
   claim succeeds == (catalog.commit returned _)
@@ -25,7 +26,7 @@ pub fn travel(path: Path, direction: Direction, count: Int) -> List<Entry> {
 
   // What it commits is the history moved by just the strokes that it returns.
   claim before catalog.commit(_, saved) {
-    any catalog.begin_writing(_) returned turn {
+    any turns.begin_writing(_) returned turn {
       any WritingTurn.travel(_, _, _) returned strokes {
         saved.strokes == turn.catalog.strokes
           and turn.catalog.history is some(before)
@@ -51,7 +52,7 @@ pub fn travel(path: Path, direction: Direction, count: Int) -> List<Entry> {
   claim before restored_patches(_, _, side) { (side is :before) == (direction is :undo) }
 
   folder = map_folder.open(path)
-  var turn = catalog.begin_writing(folder)
+  var turn = turns.begin_writing(folder)
   strokes = turn.travel(direction, count)
   files = strokes.map(entry => StrokeFile.open(folder, path, entry.number, entry.index))
   side: Side = if direction is :undo { :before } else { :after }
