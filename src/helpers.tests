@@ -7,13 +7,14 @@ import ./map_folder
 import ./new_map
 import ./store
 import ./turns
+import ./view
 
 pub fn at(x: Int, y: Int) -> Point { Point { x, y } }
 
 // What `show` would print.
 pub fn printed(map: Path, area: Area) -> Text {
   var output = List<u8>()
-  store.picture_of(map, area).print(piece => output.extend(piece))
+  view.picture_of(map, area).print(piece => output.extend(piece))
   output.utf8_lossy()
 }
 

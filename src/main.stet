@@ -11,6 +11,7 @@ import ./history { CantForget, Direction, History, TooFew }
 import ./map_folder { FolderError }
 import ./new_map
 import ./permissions
+import ./picture { Picture }
 import ./region
 import ./region_file
 import ./store
@@ -19,6 +20,7 @@ import ./stroke_file
 import ./tidy
 import ./turns
 import ./undo
+import ./view { Info }
 
 // The map's files are changed in no other way, so the claims about these calls cover the program.
 claim never uses files except [
@@ -88,48 +90,48 @@ AlreadyPlaying is Shown {
 
 fn main() -> u8 {
   options = cli.read<Options>("campaign") catch e { return cli.report(e) }
-  folder = options.map.path()
+  path = options.map.path()
   if options.command is not :play {
-    return attempt(folder, options.command, "campaign", if_no_map: refused)
+    return attempt(path, options.command, "campaign", if_no_map: refused)
   }
 
   // Report a wrong folder before anything is typed.
-  catalog.fail_if_missing(map_folder.open(folder)) catch e {
+  catalog.fail_if_missing(map_folder.open(path)) catch e {
     return io.report(if e is FolderError(_) { refused } else { file_failed }, "campaign: {e}")
   }
 
-  play(folder) catch e { io.report(file_failed, "campaign: {e}") }
+  play(path) catch e { io.report(file_failed, "campaign: {e}") }
 }
 
 // A session. It holds the map's lock only during each command, so others can look on or paint too.
 // Each command opens the folder afresh, and so gets any backup that has been restored.
-fn play(folder: Path) -> u8 {
+fn play(path: Path) -> u8 {
   var input = io.stdin(), line_number = 0
   while input.read_line() is some(line) {
     line_number += 1
-    exit_code = play_line(folder, line.utf8_lossy(), "campaign: line {line_number}")
+    exit_code = play_line(path, line.utf8_lossy(), "campaign: line {line_number}")
 
     // A person can try again, but a script's later strokes may depend on the one that failed.
     if exit_code != 0 and not Terminal.is_terminal(:input) { return exit_code }
   }
 
-  show_tidying(tidy.tidy(folder, min_waste: worthwhile_waste))
+  show_tidying(tidy.tidy(path, min_waste: worthwhile_waste))
   0
 }
 
-fn play_line(folder: Path, line: Str, prefix: LogLine) -> u8 {
+fn play_line(path: Path, line: Str, prefix: LogLine) -> u8 {
   if line.is_blank() or line.trim_start().starts_with("#") { return 0 }
   command = cli.parse<Command>("campaign MAP", line.words().list()) catch e {
     return if e.reason is :help { cli.report(e) } else { io.report(mistyped, "{prefix}: {e}") }
   }
 
   // The session began on a map, so a missing one has been taken away, perhaps for a restore.
-  attempt(folder, command, prefix, if_no_map: file_failed)
+  attempt(path, command, prefix, if_no_map: file_failed)
 }
 
 // Runs a command, reports any failure after `prefix`, and returns the exit code.
-fn attempt(folder: Path, command: Command, prefix: LogLine, if_no_map: u8) -> u8 {
-  run(folder, command) catch e {
+fn attempt(path: Path, command: Command, prefix: LogLine, if_no_map: u8) -> u8 {
+  run(path, command) catch e {
     if e is FolderError(:no_map) { return io.report(if_no_map, "{prefix}: {e}") }
     is_refusal = e is NotEnclosed(_) | TooLarge(_) | TooFew(_) | CantForget(_)
       or e is FolderError(_) | AlreadyPlaying(_)
@@ -139,30 +141,30 @@ fn attempt(folder: Path, command: Command, prefix: LogLine, if_no_map: u8) -> u8
   0
 }
 
-fn run(folder: Path, command: Command) {
+fn run(path: Path, command: Command) {
   // A command opens one folder, once, so it can't change files in two maps.
   claim io.Folder.open_to_edit.calls.size <= 1
   claim never uses io.Folder.open_or_create
 
   match command {
-    :new => new_map.create(folder)
-    :paint(name, points) => draw(folder, :line(name.tile, points))
-    :block(name, a, b) => draw(folder, :block(name.tile, Area.between(a, b)))
-    :room(a, b, tiles) => draw(folder, :room(tiles.wall.tile, tiles.floor.tile, Area.between(a, b)))
-    :fill(name, start) => draw(folder, :fill(name.tile, start))
-    :undo(count) => travel(folder, :undo, count)
-    :redo(count) => travel(folder, :redo, count)
-    :history => show_history(folder)
-    :forget(count) => show_forgotten(forget.oldest(folder, count.strokes))
-    :show(a, b) => show(folder, Area.between(a, b))
-    :info => show_usage(folder)
-    :tidy(options) => show_tidying(tidy.tidy(folder, min_waste: 1, limit: options.regions))
+    :new => new_map.create(path)
+    :paint(name, points) => draw(path, :line(name.tile, points))
+    :block(name, a, b) => draw(path, :block(name.tile, Area.between(a, b)))
+    :room(a, b, tiles) => draw(path, :room(tiles.wall.tile, tiles.floor.tile, Area.between(a, b)))
+    :fill(name, start) => draw(path, :fill(name.tile, start))
+    :undo(count) => travel(path, :undo, count)
+    :redo(count) => travel(path, :redo, count)
+    :history => show_history(view.history_of(path))
+    :forget(count) => show_forgotten(forget.oldest(path, count.strokes))
+    :show(a, b) => show_picture(view.picture_of(path, Area.between(a, b)))
+    :info => show_info(view.info_of(path))
+    :tidy(options) => show_tidying(tidy.tidy(path, min_waste: 1, limit: options.regions))
     :play => fail AlreadyPlaying {}
   }
 }
 
-fn draw(folder: Path, stroke: Stroke) {
-  match store.apply(folder, stroke) {
+fn draw(path: Path, stroke: Stroke) {
+  match store.apply(path, stroke) {
     :landed(number, patches, regions) => say(summary(number, patches, regions))
     :gave_up(number, patches, regions) =>
       say("{summary(number, patches, regions)}\ngave up lost ground, and emptied the history")
@@ -170,8 +172,8 @@ fn draw(folder: Path, stroke: Stroke) {
   }
 }
 
-fn travel(folder: Path, direction: Direction, count: Count?) {
-  for entry in undo.travel(folder, direction, count?.strokes else 1) {
+fn travel(path: Path, direction: Direction, count: Count?) {
+  for entry in undo.travel(path, direction, count?.strokes else 1) {
     say("{direction.past} {summary(entry.number, entry.patches, entry.regions)}")
   }
 }
@@ -181,18 +183,9 @@ fn summary(number: Int, patches: Int, regions: Int) -> Text {
   "stroke {number}: {patch_count} in {regions.with_noun("region", "regions")}"
 }
 
-fn show(folder: Path, area: Area) {
-  picture = store.picture_of(folder, area)
-  io.with_stdout(write => picture.print(write))
-}
+fn show_picture(picture: Picture) { io.with_stdout(write => picture.print(write)) }
 
-fn show_history(path: Path) {
-  folder = map_folder.open(path)
-  turn = turns.begin_reading(folder)
-  history = turn.catalog.intact_history(folder)
-  _ = take turn  // A slow printer mustn't hold up the game.
-  _ = take folder
-
+fn show_history(history: History) {
   if history.kept.is_empty() { say("no history") }
   for line in reverse listing(history) { say(line) }
 }
@@ -210,15 +203,10 @@ fn listing(history: History) -> List<Text> {
   })
 }
 
-fn show_usage(path: Path) {
-  folder = map_folder.open(path)
-  turn = turns.begin_reading(folder)
-  (strokes, regions) = (turn.catalog.strokes, tidy.survey(folder, turn.catalog))
-  _ = take turn  // A slow printer mustn't hold up the game.
-  _ = take folder
-
+fn show_info(info: Info) {
+  Info { strokes, regions } = info
   say("{strokes.with_noun("stroke", "strokes")}, {regions.size.with_noun("region", "regions")}")
-  for usage in tidy.choose(regions, min_waste: 0, limit: regions.size) {
+  for usage in regions {
     say("region {usage.id.x},{usage.id.y}: {usage.file_bytes} bytes, {usage.wasted_bytes} wasted")
   }
 }

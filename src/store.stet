@@ -1,4 +1,4 @@
-// Saves strokes in a map's folder, and reads areas back.
+// Saves strokes in a map's folder.
 //
 // A stroke is staged in each region that it changes and in a file of its own, and then committed by
 // one new catalog. Staging alters nothing that the old catalog leads to, so there's nothing to
@@ -13,7 +13,6 @@ import ./history { Entry }
 import ./lost_ground { Stakes }
 import ./map_folder
 import ./patch { Patch }
-import ./picture { Picture }
 import ./region { Damaged, Region }
 import ./stroke { Stroke }
 import ./stroke_file { Writer }
@@ -276,20 +275,4 @@ fn Tally.entry(self, number: Size, stroke: Stroke, index: Blob) -> Entry {
     regions: @regions,
     index,
   }
-}
-
-// The lock is released on return, so that a slow printer doesn't hold up the game.
-pub fn picture_of(path: Path, area: Area) -> Picture {
-  folder = map_folder.open(path)
-  turn = turns.begin_reading(folder)
-  var picture = Picture(area)
-  for id, head in turn.catalog.regions {
-    if not area.touches_region(id) { continue }
-    region = Region.open(folder, id, head)
-    for slot in region.slots() {
-      if area.touches_patch(id.patch(slot)) { picture.add(id.patch(slot), region.patch(slot)) }
-    }
-  }
-
-  picture
 }

@@ -5,6 +5,7 @@ import ./helpers { add_waste, paint_regions, printed, tidied_columns }
 import ./model { Near, Sketches, sketched_area }
 import ./new_map
 import ./store
+import ./view
 
 with Fs, Disk, FileInfo, FileControl = FakeDisk.new()
 
@@ -152,7 +153,7 @@ test "a damaged region is reported, and isn't copied under a new checksum" {
 
 fn is_readable() -> Bool {
   whole_region = Area.between(Point { x: 0, y: 0 }, Point { x: 511, y: 511 })
-  _ = store.picture_of("map", whole_region) catch region.Damaged(_) { return false }
+  _ = view.picture_of("map", whole_region) catch region.Damaged(_) { return false }
   true
 }
 
