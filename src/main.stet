@@ -69,6 +69,7 @@ claim before stroke_file.remove_file(_, _) inside store.apply, tidy.tidy {
 }
 
 // The exit codes.
+const succeeded: u8 = 0
 const refused: u8 = 1
 const mistyped: u8 = 2
 const file_failed: u8 = 3
@@ -88,57 +89,69 @@ AlreadyPlaying is Shown {
   fn text(self) -> LogLine { "a session is already under way" }
 }
 
+// The session began on a map, so a missing one has been taken away, perhaps for a restore. Unlike
+// naming the wrong folder, that isn't a refusal.
+data MapGone {}
+
+MapGone is Shown {
+  fn text(self) -> LogLine { "{FolderError.no_map}" }
+}
+
 fn main() -> u8 {
   options = cli.read<Options>("campaign") catch e { return cli.report(e) }
   path = options.map.path()
-  if options.command is not :play {
-    return attempt(path, options.command, "campaign", if_no_map: refused)
-  }
+  attempt("campaign", () => {
+    if options.command is :play { return play(path) }
+    run(path, options.command)
+    succeeded
+  })
+}
 
-  // Report a wrong folder before anything is typed.
-  catalog.fail_if_missing(map_folder.open(path)) catch e {
-    return io.report(if e is FolderError(_) { refused } else { file_failed }, "campaign: {e}")
+// Every failure is reported here, after `prefix`, and gets its exit code. Those that are named are
+// refusals. Any other means that a file was damaged, or couldn't be read or written.
+fn attempt<E: Shown>(
+  prefix: LogLine,
+  work: fn() -> u8 fails NotEnclosed | TooLarge | TooFew | CantForget | FolderError | AlreadyPlaying | E,
+) -> u8 {
+  work() catch e {
+    is_refusal = e is NotEnclosed(_) | TooLarge(_) | TooFew(_) | CantForget(_)
+      or e is FolderError(_) | AlreadyPlaying(_)
+    io.report(if is_refusal { refused } else { file_failed }, "{prefix}: {e}")
   }
-
-  play(path) catch e { io.report(file_failed, "campaign: {e}") }
 }
 
 // A session. It holds the map's lock only during each command, so others can look on or paint too.
 // Each command opens the folder afresh, and so gets any backup that has been restored.
 fn play(path: Path) -> u8 {
+  catalog.fail_if_missing(map_folder.open(path))  // Report a wrong folder before anything is typed.
+
   var input = io.stdin(), line_number = 0
   while input.read_line() is some(line) {
     line_number += 1
     exit_code = play_line(path, line.utf8_lossy(), "campaign: line {line_number}")
 
     // A person can try again, but a script's later strokes may depend on the one that failed.
-    if exit_code != 0 and not Terminal.is_terminal(:input) { return exit_code }
+    if exit_code != succeeded and not Terminal.is_terminal(:input) { return exit_code }
   }
 
-  show_tidying(tidy.tidy(path, min_waste: worthwhile_waste))
-  0
+  report = tidy.tidy(path, min_waste: worthwhile_waste) catch FolderError(:no_map) {
+    fail MapGone {}
+  }
+
+  show_tidying(report)
+  succeeded
 }
 
 fn play_line(path: Path, line: Str, prefix: LogLine) -> u8 {
-  if line.is_blank() or line.trim_start().starts_with("#") { return 0 }
+  if line.is_blank() or line.trim_start().starts_with("#") { return succeeded }
   command = cli.parse<Command>("campaign MAP", line.words().list()) catch e {
     return if e.reason is :help { cli.report(e) } else { io.report(mistyped, "{prefix}: {e}") }
   }
 
-  // The session began on a map, so a missing one has been taken away, perhaps for a restore.
-  attempt(path, command, prefix, if_no_map: file_failed)
-}
-
-// Runs a command, reports any failure after `prefix`, and returns the exit code.
-fn attempt(path: Path, command: Command, prefix: LogLine, if_no_map: u8) -> u8 {
-  run(path, command) catch e {
-    if e is FolderError(:no_map) { return io.report(if_no_map, "{prefix}: {e}") }
-    is_refusal = e is NotEnclosed(_) | TooLarge(_) | TooFew(_) | CantForget(_)
-      or e is FolderError(_) | AlreadyPlaying(_)
-    return io.report(if is_refusal { refused } else { file_failed }, "{prefix}: {e}")
-  }
-
-  0
+  attempt(prefix, () => {
+    run(path, command) catch FolderError(:no_map) { fail MapGone {} }
+    succeeded
+  })
 }
 
 fn run(path: Path, command: Command) {
