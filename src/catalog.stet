@@ -78,9 +78,7 @@ pub fn open_region(folder: io.Folder, committed: Catalog, id: RegionId) -> Regio
 
   head = committed.regions.get(id) else return Region.empty(folder, id)
   region = Region.open(folder, id, head)
-
-  // A file that's cut short is all lost, even the patches that it still has.
-  _ = region.file_size()
+  region.fail_if_cut_short()  // It's then all lost, even the patches that it still has.
   region
 }
 

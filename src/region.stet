@@ -109,6 +109,8 @@ pub spec fn Region.source_name(self) -> Str {
   if @file is some(file) { file.name } else { "" }
 }
 
+pub fn Region.fail_if_cut_short(self) { _ = @file_size() }
+
 // Fails if the file has lost any byte of a live patch or of the directory.
 pub fn Region.file_size(self) -> Size {
   claim never uses files except [files.read]
@@ -139,7 +141,7 @@ pub fn Region.patch(self, slot: Slot) -> Patch {
   file = @file else panic("a region that has patches was opened from a file")
   if read_blob(file, blob) is some(packed) and Patch.unpack(packed) is some(patch) { return patch }
 
-  _ = @file_size()  // If the file is cut short, more than this patch is lost.
+  @fail_if_cut_short()  // More than this patch would then be lost.
   fail Damaged { file: file.name, ground: @id.patch(slot).area() }
 }
 

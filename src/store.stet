@@ -96,7 +96,7 @@ pub fn apply(path: Path, stroke: Stroke) -> Outcome {
   }
 
   folder = map_folder.open(path)
-  _ = stroke.footprint()  // A stroke that's too large is refused without waiting for a turn.
+  stroke.fail_if_too_large()  // This comes first, so that the refusal doesn't wait for a turn.
   var turn = turns.begin_writing(folder)
   coats = lay_out(folder, turn.catalog, stroke)
   lost_ground.check_ahead(folder, turn.catalog, stroke, coats)

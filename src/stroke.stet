@@ -23,7 +23,10 @@ pub fn Stroke.word(self) -> Word {
   }
 }
 
-// Fails if the stroke is too large. A fill's size depends on the map, so it's left to its coat.
+// A fill's size depends on the map, so it's left to its coat.
+pub fn Stroke.fail_if_too_large(self) { _ = @footprint() }
+
+// Counting stops with TooLarge as soon as there are too many regions.
 pub fn Stroke.footprint(self) -> Footprint {
   var footprint = Footprint()
   match self {

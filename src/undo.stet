@@ -58,9 +58,9 @@ pub fn travel(path: Path, direction: Direction, count: Int) -> List<Entry> {
   side: Side = if direction is :undo { :before } else { :after }
   reached = Set.of(files.flat_map(file => file.regions()))
 
-  // Look for damage first, so that it leaves no waste. The patches may be too many to hold on to.
+  // Look for damage first, so that it leaves no waste.
   for id in reached {
-    _ = restored_patches(open_region(folder, turn.catalog, id), files, side)
+    fail_if_damaged(open_region(folder, turn.catalog, id), files, side)
   }
 
   for id in reached {
@@ -71,6 +71,12 @@ pub fn travel(path: Path, direction: Direction, count: Int) -> List<Entry> {
 
   turn.commit()
   strokes
+}
+
+// Reads all that restoring the region will. It keeps none of that, since the patches of all the
+// regions may be too many to hold on to.
+fn fail_if_damaged(region: Region, files: [StrokeFile], side: Side) {
+  _ = restored_patches(region, files, side)
 }
 
 // Fails if any patch that the strokes changed is lost.
