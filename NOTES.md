@@ -57,8 +57,6 @@ There's no open question about the spec. README.md explains the words that are u
 - A session skips blank lines and lines that start with `#`. Its words need no quotes, and take
   none.
 - A session at a terminal goes on after a failed command. Any other stops there, without tidying.
-- A script's last line counts even if it has no newline. So if a pipe's writer dies within
-  `block . 0,0 10,15`, a smaller block may be painted.
 
 ### The history
 - `undo`, `redo` and `forget` take no number, and `info` counts undone and forgotten strokes too.
@@ -77,8 +75,6 @@ There's no open question about the spec. README.md explains the words that are u
   undone region or a linked region's copy. Tidying removes those, even with `--regions 0` or a full
   disk. It also removes the files of forgotten and failed strokes, without counting or mentioning
   them, and leaves all other files alone.
-- If just an older `catalog` is restored, the regions first painted since then show as blank, and
-  tidying deletes them.
 - Every stroke needs room for a file of its own, even an eraser. A failure on a full disk doesn't
   give its space back, so smaller strokes then fail too. `tidy --regions 0` removes the new files.
   What was added to an existing file stays until that region is painted, or there's room to tidy it.
@@ -90,7 +86,7 @@ There's no open question about the spec. README.md explains the words that are u
   may first warn that a saved file has fewer permissions, but that's just the empty copy, which is
   removed.
 - A newly painted region gets the permissions of any new file, unless its leftover is still there.
-  So does one that an undo brings back. A stroke's file gets the catalog's permissions.
+  So does one that an undo brings back.
 - A stroke, undo or redo that blanks a whole region is stopped by a `region.X.Y.0` that couldn't be
   written or, if hard-linked, copied, since putting the region back would need it. If that file is
   just a leftover, tidying removes it.
@@ -98,19 +94,17 @@ There's no open question about the spec. README.md explains the words that are u
   it. A stroke's file may be a link, but tidying may remove its target with a forgotten stroke.
 
 ### Damage
-- A damaged region fails the commands that read it, and tidying stops when it gets there. Other
-  regions can still be shown and painted. A report names just the first lost ground that was met.
+- A damaged region fails only the commands that read it, so other regions can still be shown and
+  painted. A report names just the first lost ground that was met.
 - All the paint in a file that's cut short counts as lost, even the patches that `show` still
   prints. So a block over the whole region gives them up too.
 - A lost patch that's given up counts as 1 changed patch, and a lost region as 256. A blank room,
   line or fill gives nothing up, and nor does a block that meets another failure, such as a denial.
 - While a region's file is missing or cut short, or its directory is damaged, `info` and `tidy` only
-  report that, so forgotten strokes keep their space. `info` doesn't read the patches, so it misses
-  damage inside one.
+  report that.
 - An undo or redo exits with 3 if any patch that its strokes changed is lost, even if they cancel
   out there. It looks for all damage before it writes anything.
 - A stroke whose file is damaged is still listed, and the later ones can still be undone.
 - If the list of strokes at the catalog's end is damaged, `history`, `undo`, `redo` and `forget`
   exit with 3 until the next stroke starts a new history. Until then, tidying leaves every stroke's
   file alone.
-- Any other damage to the catalog leaves no ground to give up. Only a backup mends it.
