@@ -3,7 +3,7 @@
 import io
 import ./catalog { Catalog }
 import ./coat { Coat }
-import ./grid { Area, RegionId, Slot }
+import ./grid { Area, Point, RegionId, Slot }
 import ./patch { Patch }
 import ./region { Damaged, Region }
 import ./stroke { Stroke }
@@ -27,6 +27,11 @@ pub fn Stakes.open_region(
   id: RegionId,
 ) -> Region? {
   from folder
+  claim if succeeds and result is none {
+    every cell: Point {
+      cell.patch().region() != id or erases((old self).stroke, cell)
+    }
+  }
 
   catalog.open_region(folder, committed, id) catch Damaged(damage) {
     @give_up(id.area(), damage)
@@ -71,4 +76,9 @@ pub fn check_ahead(folder: io.Folder, committed: Catalog, stroke: Stroke, coats:
   }
 
   stakes.fail_if_paint_is_at_stake()
+}
+
+// The stroke is a blank block, and the cell is in it.
+pub spec fn erases(stroke: Stroke, cell: Point) -> Bool {
+  stroke is :block(' ', area) and area.has(cell)
 }

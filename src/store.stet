@@ -10,7 +10,7 @@ import ./catalog { Catalog, open_region }
 import ./coat { Coat }
 import ./grid { Area, Point, RegionId, Slot, region_side }
 import ./history { Entry }
-import ./lost_ground { Stakes }
+import ./lost_ground { Stakes, erases }
 import ./map_folder
 import ./patch { Patch }
 import ./region { Damaged, Region }
@@ -162,11 +162,6 @@ spec fn has_kept(id: RegionId, changes: Changes) -> Bool {
 
 spec fn has_given_up(id: RegionId) -> Bool {
   any WritingTurn.give_up(_, given_up) returned _ { given_up == id }
-}
-
-// The stroke is a blank block, and the cell is in it.
-spec fn erases(stroke: Stroke, cell: Point) -> Bool {
-  stroke is :block(' ', area) and area.has(cell)
 }
 
 fn lay_out(folder: io.Folder, committed: Catalog, stroke: Stroke) -> List<Coat> {
